@@ -3,6 +3,7 @@
 // Reads the command line and prints the report. No other module does any input or output.
 import cli
 import system
+import ./design { Design }
 import ./proportions { Proportions }
 
 // Designs a marble run that fills cups in the given proportions, such as 5:3:1.
@@ -18,6 +19,7 @@ fn main() -> u8 {
     return cli.report(cli.invalid("marbles", system.unquoted_line(problem.message())))
   }
 
-  Console.print("A marble run for {asked.in_lowest_terms().text()}")
+  junctions = Design(asked).junction_count().with_noun("junction")
+  Console.print("A marble run for {asked.text()}, with {junctions}")
   0
 }

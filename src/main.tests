@@ -10,7 +10,8 @@ fn is_refused(arguments: Str, message: Str) -> Bool {
 
 test "it reads the proportions" with scenarios {
   with_tool(() => {
-    expect run_command("50:30 10") == CommandResult { stdout: "A marble run for 5:3:1\n" }
+    expect run_command("50:30 10")
+      == CommandResult { stdout: "A marble run for 50:30:10, with 3 junctions\n" }
   })
 }
 

@@ -1,0 +1,66 @@
+import ./proportions { Part }
+
+test "5:3:1 takes three junctions" {
+  design = Design(Proportions([5, 3, 1]))
+  expect design.round == 16
+  expect design.exits.map(exit => exit.route) == [
+    :cup(0),
+    :top,
+    :junction(1),
+    :junction(2),
+    :cup(1),
+    :cup(1),
+    :cup(0),
+    :cup(1),
+    :cup(2),
+    :top,
+    :top,
+    :top,
+  ]
+}
+
+test "a common factor doesn't make the design larger" {
+  expect Design(Proportions([700, 700, 1400])).junction_count() == 1
+}
+
+test "a single cup still gets a junction" {
+  expect Design(Proportions([3])).exits.map(exit => exit.route) == [:cup(0), :top, :top, :top]
+}
+
+// Follows the routes from a junction, without reading the shares, and counts what reaches each cup.
+// Returns the number of junctions that it met.
+fn pour(design: Design, junction: Int, marbles: Int, edit cups: List<Int>) -> Int {
+  expect marbles % 4 == 0
+  var met = 1
+  for exit in design.exits[4 * junction..4 * junction + 4] {
+    expect exit.share == marbles / 4
+    match exit.route {
+      :junction(next) => met += pour(design, next, marbles / 4, edit cups)
+      :cup(cup) => cups[cup] += marbles / 4
+      :top => {}
+    }
+  }
+
+  met
+}
+
+fn digit_sum(n: Int) -> Int {
+  if n == 0 { 0 } else { n % 4 + digit_sum(n / 4) }
+}
+
+test "the junctions form a tree that gives each cup its part" (parts: List<Part>) {
+  asked = Proportions(parts + [1])
+  design = Design(asked)
+  var cups = List.filled(asked.parts.size, 0)
+  expect pour(design, 0, design.round, edit cups) == design.junction_count()
+  expect cups == asked.parts.map(part => Int(part))
+  expect design.round <= 4 * asked.total
+}
+
+// An amount can't be made from fewer powers of four than its digits add up to.
+test "no outlet could be saved" (parts: List<Part>) {
+  asked = Proportions(parts + [1, 1])
+  design = Design(asked)
+  expect design.exits.count(exit => exit.route is not :junction(_))
+    == asked.parts.sum(part => digit_sum(part)) + digit_sum(design.round - asked.total)
+}
