@@ -2,9 +2,11 @@
 //
 // Reads the command line and prints the report. No other module does any input or output.
 import cli
+import io
 import system
 import ./design { Design }
 import ./proportions { Proportions }
+import ./report
 
 // Designs a marble run that fills cups in the given proportions, such as 5:3:1.
 data Options {
@@ -19,7 +21,7 @@ fn main() -> u8 {
     return cli.report(cli.invalid("marbles", system.unquoted_line(problem.message())))
   }
 
-  junctions = Design(asked).junction_count().with_noun("junction")
-  Console.print("A marble run for {asked.text()}, with {junctions}")
+  text = report.describe_design(asked, Design(asked))
+  io.with_stdout(add => add(text)) catch e { return io.report(1, "marbles: output was lost: {e}") }
   0
 }

@@ -1,5 +1,5 @@
 // These tests run the real main on a simulated machine.
-import server/scenarios { CommandResult, run_command }
+import server/scenarios { run_command }
 
 fn with_tool(scene: fn()) { scenarios.run(main, autostart: false, scene) }
 
@@ -8,10 +8,20 @@ fn is_refused(arguments: Str, message: Str) -> Bool {
   outcome.exit_code == 2 and outcome.stdout == "" and outcome.stderr.contains(message)
 }
 
-test "it reads the proportions" with scenarios {
+test "it prints the design" with scenarios {
   with_tool(() => {
-    expect run_command("50:30 10")
-      == CommandResult { stdout: "A marble run for 50:30:10, with 3 junctions\n" }
+    expect run_command("20:10 10").stdout.starts_with("""
+      A marble run for 20:10:10, with 1 junction
+
+      top ──○─┬── cup A  1/4
+              ├── cup A  1/4
+              ├── cup B  1/4
+              └── cup C  1/4
+
+      Each ○ is a junction with four exits. Beside each outlet is its share of the
+      launches from the top. None of them go back to be launched again.
+      """)
+    expect run_command("5:3:1").stdout.contains("In all, 7/16 of them go back")
   })
 }
 
