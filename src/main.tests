@@ -25,10 +25,26 @@ test "it prints the design" with scenarios {
   })
 }
 
+test "rotors are exact at a multiple of the sum" with scenarios {
+  with_tool(() => {
+    expect run_command("5:3:0:1 -n 9000").stdout.contains("""
+      After 9,000 marbles
+
+      cup  part  ideal  rotors  off by
+      A       5  5,000   5,000       0
+      B       3  3,000   3,000       0
+      C       0      0       0       0
+      D       1  1,000   1,000       0
+      """)
+  })
+}
+
 test "a bad command line is refused, with the reason" with scenarios {
   with_tool(() => {
     expect is_refused("", "give at least one proportion above 0")
     expect is_refused("5 -3", "\"-3\" isn't a whole number from 0 to 1,000,000")
     expect is_refused("1:".repeat(1000) + "1", "at most 1,000 cups")
+    expect is_refused("1:2 -n 0", "--marbles: has to be from 1 to 1000000000")
+    expect is_refused("1:2 -n 1000000001", "--marbles: has to be from 1 to 1000000000")
   })
 }

@@ -1,7 +1,9 @@
 // Puts what the program prints into words.
+import unicode
 import ./design { Design }
 import ./drawing
-import ./proportions { Proportions }
+import ./outcome { Marbles, Outcome }
+import ./proportions { Proportions, Total }
 
 pub fn describe_design(asked: Proportions, design: Design) -> Text {
   junctions = design.junction_count().with_noun("junction")
@@ -16,4 +18,55 @@ pub fn describe_design(asked: Proportions, design: Design) -> Text {
     launches from the top. {returns} of them go back to be launched again.
 
     """
+}
+
+// Lists what each cup should hold beside what it got, and then how evenly the junctions were used.
+pub fn compare_cups(asked: Proportions, marbles: Marbles, rotors: Outcome) -> Text {
+  var rows: List<List<Text>> = [["cup", "part", "ideal", "rotors", "off by"]]
+  for cup, part in asked.parts {
+    ideal = marbles * part
+    rows.push([
+      drawing.cup_name(cup),
+      part.with_commas(),
+      fraction(ideal, asked.total),
+      rotors.cups[cup].with_commas(),
+      signed_fraction(rotors.cups[cup] * asked.total - ideal, asked.total),
+    ])
+  }
+
+  summary: List<List<Text>> = [
+    ["", "rotors"],
+    ["launches from the top", rotors.launches().with_commas()],
+    ["widest gap in use between a junction's exits", rotors.widest_gap().with_commas()],
+  ]
+
+  """
+    After {marbles.with_noun("marble")}
+
+    {unicode.format_table(rows, [:left, :right, :right, :right, :right])}
+    {unicode.format_table(summary, [:left, :right])}
+    """
+}
+
+// Only an exact whole number is written without decimals, so that a near miss can't pass for one.
+fn fraction(numerator: Int, denominator: Total) -> Text {
+  require numerator >= 0
+
+  if numerator % denominator == 0 { return (numerator / denominator).with_commas() }
+  hundredths = numerator.mul_div(100, denominator, :half_up) else panic("it's a count of marbles")
+  "{(hundredths / 100).with_commas()}.{(hundredths % 100).zero_pad(2)}"
+}
+
+fn signed_fraction(numerator: Int, denominator: Total) -> Text {
+  sign = if numerator > 0 { "+" } else if numerator < 0 { "-" } else { "" }
+  sign + fraction(numerator.abs(), denominator)
+}
+
+test signed_fraction {
+  0, 9                                   => "0"
+  -18, 9                                 => "-2"
+  5, 9                                   => "+0.56"
+  -1, 1000                               => "-0.00"
+  999_999, 1000                          => "+1,000.00"
+  999_999_999_999_999_999, 1_000_000_000 => "+1,000,000,000.00"
 }

@@ -1,0 +1,32 @@
+// What a run leaves behind, whichever kind of junction it had.
+
+pub const max_marbles = 1_000_000_000
+
+// How many marbles to deliver to the cups.
+pub type Marbles = Int where 1 <= it <= max_marbles, "has to be from 1 to 1000000000"
+
+pub data Outcome {
+  cups: List<Int>,       // How many marbles each cup holds.
+  exit_uses: List<Int>,  // How often each of the design's exits was taken.
+}
+
+// Every launch goes through the top junction once.
+pub fn Outcome.launches(self) -> Int { @exit_uses[..4].sum() }
+
+// Returns the largest difference in use between two exits of one junction.
+pub fn Outcome.widest_gap(self) -> Int {
+  var widest = 0
+  for first in 0..@exit_uses.size by 4 {
+    four = @exit_uses[first..first + 4]
+    for a in four {
+      for b in four { widest = max(widest, a - b) }
+    }
+  }
+
+  widest
+}
+
+test "exits are only compared within a junction" {
+  outcome = Outcome { cups: [], exit_uses: [90, 91, 90, 92, 1, 4, 0, 3] }
+  expect outcome.widest_gap() == 4 and outcome.launches() == 363
+}
