@@ -1,4 +1,4 @@
-import ./proportions { Part }
+import ./samples { Parts }
 
 test "5:3:1 takes three junctions" {
   design = Design(Proportions([5, 3, 1]))
@@ -48,7 +48,7 @@ fn digit_sum(n: Int) -> Int {
   if n == 0 { 0 } else { n % 4 + digit_sum(n / 4) }
 }
 
-test "the junctions form a tree that gives each cup its part" (parts: List<Part>) {
+test "the junctions form a tree that gives each cup its part" (parts: Parts) {
   asked = Proportions(parts + [1])
   design = Design(asked)
   var cups = List.filled(asked.parts.size, 0)
@@ -58,7 +58,7 @@ test "the junctions form a tree that gives each cup its part" (parts: List<Part>
 }
 
 // An amount can't be made from fewer powers of four than its digits add up to.
-test "no outlet could be saved" (parts: List<Part>) {
+test "no outlet could be saved" (parts: Parts) {
   asked = Proportions(parts + [1, 1])
   design = Design(asked)
   expect design.exits.count(exit => exit.route is not :junction(_))

@@ -1,4 +1,5 @@
-import ./proportions { Part, Proportions }
+import ./proportions { Proportions }
+import ./samples { Parts }
 
 test cup_name {
   0   => "A"
@@ -26,7 +27,7 @@ test "5:3:1" {
 
 // Reads the picture as a person would: an outlet takes a quarter as much for each step to the
 // right.
-test "the picture alone gives each cup its part" (parts: List<Part>) {
+test "the picture alone gives each cup its part" (parts: Parts) {
   asked = Proportions(parts + [1])
   design = Design(asked)
   picture = draw(design)

@@ -1,22 +1,27 @@
-// marbles [-n N] PROPORTION...
+// marbles [-n N] [--seed N] PROPORTION...
 //
 // Reads the command line and prints the report. No other module does any input or output.
 import cli
 import io
 import system
+import ./coins
 import ./design { Design }
 import ./outcome { Marbles }
 import ./proportions { Proportions }
 import ./report
 import ./rotors
 
-// Designs a marble run that fills cups in the given proportions, such as 5:3:1.
+// Designs a marble run that fills cups in the given proportions, such as 5:3:1, and runs it
+// once with rotors and once with coin flips.
 data Options {
   proportions: List<Text>,    // a whole number for each cup, as in 5 3 1 or 5:3:1
   marbles: Marbles = 10_000,  // how many marbles to deliver
+  seed: u64?,                 // repeat an earlier run's coin flips
 }
 
-Options is cli.Cli { proportions as "PROPORTION", marbles as "-n --marbles N" }
+Options is cli.Cli {
+  proportions as "PROPORTION", marbles as "-n --marbles N", seed as "--seed N"
+}
 
 fn main() -> u8 {
   options = cli.read<Options>("marbles") catch e { return cli.report(e) }
@@ -24,7 +29,8 @@ fn main() -> u8 {
     return cli.report(cli.invalid("marbles", system.unquoted_line(problem.message())))
   }
 
-  demonstrate(asked, options.marbles) catch e {
+  seed = options.seed else u64(Random.below(1_000_000))  // This is short enough to type back in.
+  demonstrate(asked, options.marbles, seed) catch e {
     return io.report(1, "marbles: output was lost: {e}")
   }
 
@@ -32,10 +38,13 @@ fn main() -> u8 {
 }
 
 // The design is printed first, so that there's something to read during a long run.
-fn demonstrate(asked: Proportions, marbles: Marbles) {
+fn demonstrate(asked: Proportions, marbles: Marbles, seed: u64) {
   design = Design(asked)
   print(report.describe_design(asked, design))
-  print("\n" + report.compare_cups(asked, marbles, rotors.run(design, marbles)))
+  by_rotors = rotors.run(design, marbles)
+  by_coins = coins.run(design, marbles, seed)
+  print("\n" + report.compare_cups(asked, marbles, by_rotors, by_coins))
+  print("\nTo flip the same coins again, add --seed {seed}\n")
 }
 
 fn print(text: Str) { io.with_stdout(add => add(text)) }

@@ -25,17 +25,29 @@ test "it prints the design" with scenarios {
   })
 }
 
-test "rotors are exact at a multiple of the sum" with scenarios {
+test "rotors are exact at a multiple of the sum, and coins aren't" with scenarios {
   with_tool(() => {
-    expect run_command("5:3:0:1 -n 9000").stdout.contains("""
+    expect run_command("5:3:0:1 -n 9000 --seed 1").stdout.contains("""
       After 9,000 marbles
 
-      cup  part  ideal  rotors  off by
-      A       5  5,000   5,000       0
-      B       3  3,000   3,000       0
-      C       0      0       0       0
-      D       1  1,000   1,000       0
+      cup  part  ideal  rotors  off by  coins  off by
+      A       5  5,000   5,000       0  4,958     -42
+      B       3  3,000   3,000       0  3,000       0
+      C       0      0       0       0      0       0
+      D       1  1,000   1,000       0  1,042     +42
+
+                                                    rotors   coins
+      launches from the top                         15,999  16,012
+      widest gap in use between a junction's exits       1      97
       """)
+  })
+}
+
+test "the seed that's printed repeats the run" with scenarios {
+  with_tool(() => {
+    first = run_command("5:3:1")
+    seed = first.stdout.cut_text("--seed ").1 else panic("the report gives the seed")
+    expect run_command("5:3:1 --seed {seed.trim()}") == first
   })
 }
 

@@ -21,8 +21,8 @@ pub fn describe_design(asked: Proportions, design: Design) -> Text {
 }
 
 // Lists what each cup should hold beside what it got, and then how evenly the junctions were used.
-pub fn compare_cups(asked: Proportions, marbles: Marbles, rotors: Outcome) -> Text {
-  var rows: List<List<Text>> = [["cup", "part", "ideal", "rotors", "off by"]]
+pub fn compare_cups(asked: Proportions, marbles: Marbles, rotors: Outcome, coins: Outcome) -> Text {
+  var rows: List<List<Text>> = [["cup", "part", "ideal", "rotors", "off by", "coins", "off by"]]
   for cup, part in asked.parts {
     ideal = marbles * part
     rows.push([
@@ -31,21 +31,32 @@ pub fn compare_cups(asked: Proportions, marbles: Marbles, rotors: Outcome) -> Te
       fraction(ideal, asked.total),
       rotors.cups[cup].with_commas(),
       signed_fraction(rotors.cups[cup] * asked.total - ideal, asked.total),
+      coins.cups[cup].with_commas(),
+      signed_fraction(coins.cups[cup] * asked.total - ideal, asked.total),
     ])
   }
 
   summary: List<List<Text>> = [
-    ["", "rotors"],
-    ["launches from the top", rotors.launches().with_commas()],
-    ["widest gap in use between a junction's exits", rotors.widest_gap().with_commas()],
+    ["", "rotors", "coins"],
+    ["launches from the top", rotors.launches().with_commas(), coins.launches().with_commas()],
+    [
+      "widest gap in use between a junction's exits",
+      rotors.widest_gap().with_commas(),
+      coins.widest_gap().with_commas(),
+    ],
   ]
 
   """
     After {marbles.with_noun("marble")}
 
-    {unicode.format_table(rows, [:left, :right, :right, :right, :right])}
-    {unicode.format_table(summary, [:left, :right])}
+    {labeled_rows(rows)}
+    {labeled_rows(summary)}
     """
+}
+
+// Each row has a label, and then numbers.
+fn labeled_rows(rows: [List<Text>]) -> Text {
+  unicode.format_table(rows, [unicode.Align.left] + List.filled(rows[0].size, unicode.Align.right))
 }
 
 // Only an exact whole number is written without decimals, so that a near miss can't pass for one.

@@ -1,9 +1,5 @@
-import ./proportions { Part, Proportions }
-
-type SmallPart = Int where 0 <= it <= 70
-type SmallParts = List<SmallPart> where 1 <= it.size <= 8 and it.sum() > 0
-
-fn proportions_of(parts: SmallParts) -> Proportions { Proportions(parts.map(part => Part(part))) }
+import ./proportions { Proportions }
+import ./samples { Parts, SmallParts, proportions_of }
 
 test "5:3:1 deals its first marbles in this order" {
   design = Design(Proportions([5, 3, 1]))
@@ -36,7 +32,7 @@ fn plain_route(design: Design, junction: Int, arrival: Int) -> Int? {
   }
 }
 
-test "it agrees with the plain version" (parts: List<Part>, extra: u8) {
+test "it agrees with the plain version" (parts: Parts, extra: u8) {
   design = Design(Proportions(parts + [1]))
   marbles = Marbles(1 + 3 * Int(extra))
   var cups = List.filled(design.cup_count(), 0), launches = 0
