@@ -2,13 +2,19 @@
 import random
 import ./design { Design }
 import ./outcome { Marbles, Outcome }
+import ./stray { Meter }
 
 type Machine { design: read Design, exit_uses: List<Int>, cups: List<Int> }
 
 pub fn run(design: Design, marbles: Marbles, seed: u64) -> Outcome {
   var machine = Machine(design), rng = random.new(seed)
-  for _ in 0..marbles { _ = machine.deliver(edit rng) }
-  Outcome { cups: machine.cups, exit_uses: machine.exit_uses }
+  var meter = Meter(design.proportions, marbles)
+  for _ in 0..marbles {
+    cup = machine.deliver(edit rng)
+    meter.record(cup, machine.cups)
+  }
+
+  Outcome { cups: machine.cups, exit_uses: machine.exit_uses, readings: meter.readings }
 }
 
 fn Machine.new(design: Design) -> Machine {

@@ -37,6 +37,7 @@ test "rotors are exact at a multiple of the sum, and coins aren't" with scenario
       D       1  1,000   1,000       0  1,042     +42
 
                                                     rotors   coins
+      furthest that a cup ever strayed, in marbles    0.78   50.56
       launches from the top                         15,999  16,012
       widest gap in use between a junction's exits       1      97
       """)

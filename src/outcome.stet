@@ -1,4 +1,5 @@
 // What a run leaves behind, whichever kind of junction it had.
+import ./stray { Reading }
 
 pub const max_marbles = 1_000_000_000
 
@@ -6,12 +7,16 @@ pub const max_marbles = 1_000_000_000
 pub type Marbles = Int where 1 <= it <= max_marbles, "has to be from 1 to 1000000000"
 
 pub data Outcome {
-  cups: List<Int>,       // How many marbles each cup holds.
-  exit_uses: List<Int>,  // How often each of the design's exits was taken.
+  cups: List<Int>,          // How many marbles each cup holds.
+  exit_uses: List<Int>,     // How often each of the design's exits was taken.
+  readings: List<Reading>,  // How far the cups had strayed, at points along the way.
 }
 
 // Every launch goes through the top junction once.
 pub fn Outcome.launches(self) -> Int { @exit_uses[..4].sum() }
+
+// This is in marbles times the proportions' total, as a Reading is.
+pub fn Outcome.furthest_stray(self) -> Int { @readings[@readings.size - 1].furthest }
 
 // Returns the largest difference in use between two exits of one junction.
 pub fn Outcome.widest_gap(self) -> Int {
@@ -27,6 +32,6 @@ pub fn Outcome.widest_gap(self) -> Int {
 }
 
 test "exits are only compared within a junction" {
-  outcome = Outcome { cups: [], exit_uses: [90, 91, 90, 92, 1, 4, 0, 3] }
+  outcome = Outcome { cups: [], exit_uses: [90, 91, 90, 92, 1, 4, 0, 3], readings: [] }
   expect outcome.widest_gap() == 4 and outcome.launches() == 363
 }

@@ -20,8 +20,14 @@ pub fn describe_design(asked: Proportions, design: Design) -> Text {
     """
 }
 
-// Lists what each cup should hold beside what it got, and then how evenly the junctions were used.
-pub fn compare_cups(asked: Proportions, marbles: Marbles, rotors: Outcome, coins: Outcome) -> Text {
+// Lists what each cup should hold beside what it got, and then sums up the two runs.
+pub fn compare_cups(
+  asked: Proportions,
+  design: Design,
+  marbles: Marbles,
+  rotors: Outcome,
+  coins: Outcome,
+) -> Text {
   var rows: List<List<Text>> = [["cup", "part", "ideal", "rotors", "off by", "coins", "off by"]]
   for cup, part in asked.parts {
     ideal = marbles * part
@@ -38,6 +44,11 @@ pub fn compare_cups(asked: Proportions, marbles: Marbles, rotors: Outcome, coins
 
   summary: List<List<Text>> = [
     ["", "rotors", "coins"],
+    [
+      "furthest that a cup ever strayed, in marbles",
+      fraction(rotors.furthest_stray(), design.proportions.total),
+      fraction(coins.furthest_stray(), design.proportions.total),
+    ],
     ["launches from the top", rotors.launches().with_commas(), coins.launches().with_commas()],
     [
       "widest gap in use between a junction's exits",

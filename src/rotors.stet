@@ -1,6 +1,7 @@
 // Runs a design with a rotor in each junction.
 import ./design { Design }
 import ./outcome { Marbles, Outcome }
+import ./stray { Meter }
 
 // A two-bit counter, which points at the exit that the junction's next marble will take.
 type Rotor = u8 where it < 4
@@ -9,8 +10,13 @@ type Machine { design: read Design, rotors: List<Rotor>, exit_uses: List<Int>, c
 
 pub fn run(design: Design, marbles: Marbles) -> Outcome {
   var machine = Machine(design)
-  for _ in 0..marbles { _ = machine.deliver() }
-  Outcome { cups: machine.cups, exit_uses: machine.exit_uses }
+  var meter = Meter(design.proportions, marbles)
+  for _ in 0..marbles {
+    cup = machine.deliver()
+    meter.record(cup, machine.cups)
+  }
+
+  Outcome { cups: machine.cups, exit_uses: machine.exit_uses, readings: meter.readings }
 }
 
 fn Machine.new(design: Design) -> Machine {
