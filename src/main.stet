@@ -44,6 +44,7 @@ fn demonstrate(asked: Proportions, marbles: Marbles, seed: u64) {
   by_rotors = rotors.run(design, marbles)
   by_coins = coins.run(design, marbles, seed)
   print("\n" + report.compare_cups(asked, design, marbles, by_rotors, by_coins))
+  print("\n" + report.chart_strays(design, by_rotors, by_coins))
   print("\nTo flip the same coins again, add --seed {seed}\n")
 }
 

@@ -22,6 +22,8 @@ test "it prints the design" with scenarios {
       launches from the top. None of them go back to be launched again.
       """)
     expect run_command("5:3:1").stdout.contains("In all, 7/16 of them go back")
+    expect run_command("1 ".repeat(64).trim()).stdout
+      .starts_with("A marble run for 64 cups, with 21 ")
   })
 }
 
@@ -41,6 +43,42 @@ test "rotors are exact at a multiple of the sum, and coins aren't" with scenario
       launches from the top                         15,999  16,012
       widest gap in use between a junction's exits       1      97
       """)
+  })
+}
+
+test "it charts both runs" with scenarios {
+  with_tool(() => {
+    expect run_command("5:3:1 -n 9000 --seed 1").stdout.contains("""
+      The furthest that any cup had strayed from its ideal, in marbles
+
+           100 ┤
+               │                                                            x
+               │                                                        xxxx
+               │                                              xxxxxxxxxx
+               │                                 xxxxxxxxxxxxx
+            10 ┤                               xx
+               │                             xx
+               │                       xxxxxx
+               │                     xx
+               │
+             1 ┤   xxxxxxxxxxxxxxxxxx
+               │       oooooooooooooooooooooooooooooooooooooooooooooooooooooo
+               │***oooo
+               │
+               │
+         ≤ 0.1 ┤
+               └┬──────────────┬───────────────┬──────────────┬─────────────┬
+                1              10              100            1k           9k
+
+                o rotors   x coins   * both        marbles delivered (log scales)
+      """)
+  })
+}
+
+test "a common factor changes neither the strays nor the chart" with scenarios {
+  with_tool(() => {
+    expect run_command("50:30:10 --seed 1").stdout.cut_text("furthest").1
+      == run_command("5:3:1 --seed 1").stdout.cut_text("furthest").1
   })
 }
 

@@ -1,17 +1,19 @@
 // Puts what the program prints into words.
 import unicode
+import ./chart
 import ./design { Design }
 import ./drawing
 import ./outcome { Marbles, Outcome }
 import ./proportions { Proportions, Total }
 
 pub fn describe_design(asked: Proportions, design: Design) -> Text {
+  goal = if asked.text().size <= 40 { asked.text() } else { asked.parts.size.with_noun("cup") }
   junctions = design.junction_count().with_noun("junction")
   returning = design.round - design.proportions.total
   returns = if returning == 0 { "None" } else { "In all, {returning}/{design.round}" }
 
   """
-    A marble run for {asked.text()}, with {junctions}
+    A marble run for {goal}, with {junctions}
 
     {drawing.draw(design)}
     Each ○ is a junction with four exits. Beside each outlet is its share of the
@@ -62,6 +64,16 @@ pub fn compare_cups(
 
     {labeled_rows(rows)}
     {labeled_rows(summary)}
+    """
+}
+
+pub fn chart_strays(design: Design, rotors: Outcome, coins: Outcome) -> Text {
+  """
+    The furthest that any cup had strayed from its ideal, in marbles
+
+    {chart.plot(rotors.readings, coins.readings, design.proportions.total)}
+              {chart.legend}        marbles delivered (log scales)
+
     """
 }
 

@@ -1,0 +1,90 @@
+// Charts how far the two runs strayed, with a column for each reading. Both axes are logarithmic,
+// since the coins can end up thousands of times further out than the rotors.
+import ./stray { Reading }
+
+const label_width = 8
+
+// The bottom row is for a tenth of a marble or less, and the top one for a power of ten.
+type Scale { decades: Int, rows_per_decade: Int }
+
+// `total` is the proportions' sum, which the readings are scaled by.
+pub fn plot(rotors: [Reading], coins: [Reading], total: Int) -> Text {
+  require rotors.size == coins.size, rotors.size > 0
+
+  last = rotors.size - 1
+  scale = Scale(F64(max(rotors[last].furthest, coins[last].furthest)) / F64(total))
+  rotor_rows = rotors.map(reading => scale.row_of(F64(reading.furthest) / F64(total)))
+  coin_rows = coins.map(reading => scale.row_of(F64(reading.furthest) / F64(total)))
+
+  var text = ""
+  for row in reverse 0..scale.row_count() {
+    var line = scale.margin(row)
+    for column in 0..=last {
+      line.add(mark(rotor_rows[column] == row, coin_rows[column] == row))
+    }
+
+    text.add("{line.trim_end()}\n")
+  }
+
+  text + marble_axis(rotors.map(reading => reading.delivered))
+}
+
+table mark(has_rotors: Bool, has_coins: Bool) -> Str {
+  true  | true  => "*"
+  true  | false => "o"
+  false | true  => "x"
+  false | false => " "
+}
+
+pub const legend = "o rotors   x coins   * both"
+
+fn Scale.new(highest: F64) -> Scale {
+  var decades = 1
+  while F64(10.pow(decades - 1)) < highest { decades += 1 }
+  Scale { decades, rows_per_decade: max(3, 16 / decades) }
+}
+
+fn Scale.row_count(self) -> Int { @decades * @rows_per_decade + 1 }
+
+fn Scale.row_of(self, stray: F64) -> Int {
+  if stray <= 0.1 { return 0 }
+  height = (stray.log10() + 1.0) * F64(@rows_per_decade)
+  height.round().to_int(0, @row_count() - 1) else panic("the scale fits the highest stray")
+}
+
+fn Scale.margin(self, row: Int) -> Text {
+  if row % @rows_per_decade != 0 { return " ".repeat(label_width) + " │" }
+  label = if row == 0 { "≤ 0.1" } else { 10.pow(row / @rows_per_decade - 1).with_commas() }
+  label.pad_start(label_width) + " ┤"
+}
+
+// Has a tick for the last marble, and for each power of ten whose label has room before it.
+fn marble_axis(delivered: [Int]) -> Text {
+  last = delivered.size - 1
+  last_label = short_number(delivered[last])
+  last_label_at = last + 1 - last_label.size
+  var ticks = List.filled(delivered.size, "─"), labels = "", power = 1
+  while power < delivered[last] {
+    column = delivered.partition_point(marbles => marbles < power)
+    label = short_number(power)
+    if column + label.size < last_label_at {
+      ticks[column] = "┬"
+      labels = labels.pad_end(column) + label
+    }
+
+    power *= 10
+  }
+
+  ticks[last] = "┬"
+  margin = " ".repeat(label_width)
+  "{margin} └{ticks.join("")}\n{margin}  {labels.pad_end(last_label_at)}{last_label}\n"
+}
+
+// Shortens a number only if that loses nothing.
+fn short_number(n: Int) -> Text {
+  for (unit, suffix) in [(1_000_000_000, "B"), (1_000_000, "M"), (1000, "k")] {
+    if n % unit == 0 and n / unit < 1000 { return "{n / unit}{suffix}" }
+  }
+
+  n.with_commas()
+}
