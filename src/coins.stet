@@ -7,6 +7,9 @@ import ./stray { Meter }
 type Machine { design: read Design, exit_uses: List<Int>, cups: List<Int> }
 
 pub fn run(design: Design, marbles: Marbles, seed: u64) -> Outcome {
+  // Every marble ends in exactly one cup.
+  claim result.cups.sum() == marbles
+
   var machine = Machine(design), rng = random.new(seed)
   var meter = Meter(design.proportions, marbles)
   for _ in 0..marbles {
@@ -27,6 +30,9 @@ fn Machine.new(design: Design) -> Machine {
 
 // Launches one marble until it lands, and returns its cup.
 fn Machine.deliver(edit self, edit rng: random.Rng) -> Int {
+  claim 0 <= result < (old @cups).size
+  claim @cups == (old @cups).with_item_at(result, (old @cups)[result] + 1)
+
   loop {
     if @launch(rng.next()) is some(cup) { return cup }
   }

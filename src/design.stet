@@ -21,6 +21,7 @@ pub type Design {
   pub readonly round: Int,
   pub readonly exits: List<Exit>,  // Junction j has the four from 4 * j. Junction 0 is at the top.
 }
+  claim @exits.size >= 4 and @exits.size % 4 == 0
 
 pub fn Design.new(asked: Proportions) -> Design {
   proportions = asked.in_lowest_terms()

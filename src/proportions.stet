@@ -44,9 +44,49 @@ fn parse_part(text: Str) -> Part? { Part.of(try text.parse_digits(10)) }
 
 // Divides out the parts' common factor, so that 50:30:10 becomes 5:3:1.
 pub fn Proportions.in_lowest_terms(self) -> Proportions {
-  var factor = Int(@total)
-  for part in @parts { factor = factor.gcd(part) }
-  Proportions { parts: @parts.map(part => Part(part / factor)), total: @total / factor }
+  claim @is_multiple_of(result)
+
+  factor = common_factor(@parts, @total)
+  parts = @parts.map(part => Part(part / factor))
+  proof sum_scaled(@parts, factor, part => part / factor, part => part)
+  prove parts.sum() == @parts.sum(part => part / factor)
+  prove @total == factor * parts.sum()
+  total = Total(parts.sum())
+  prove @total / total == factor
+  Proportions { parts, total }
+}
+
+// Says that one whole number multiplies each of the other's parts to give these.
+pub spec fn Proportions.is_multiple_of(self, other: Proportions) -> Bool {
+  factor = @total / other.total
+  @total == factor * other.total
+    and @parts.size == other.parts.size
+    and every cup in 0..@parts.size { @parts[cup] == factor * other.parts[cup] }
+}
+
+fn common_factor(parts: [Part], total: Total) -> Int {
+  claim result >= 1 and every part in parts { part % result == 0 }
+
+  var factor = Int(total)
+  for at, part in parts {
+    invariant factor >= 1 and every earlier in parts[..at] { earlier % factor == 0 }
+
+    smaller = factor.gcd(part)
+    prove every earlier in parts[..at] { earlier % smaller == 0 } by {
+      divides_in_turn(smaller, factor, earlier)
+    }
+
+    factor = smaller
+  }
+
+  factor
+}
+
+proof fn divides_in_turn(a: Int, b: Int, c: Int) {
+  require a >= 1, b >= 1, c >= 0, b % a == 0, c % b == 0
+  claim c % a == 0
+
+  prove c == (c / b) * (b / a) * a
 }
 
 pub fn Proportions.text(self) -> Text { @parts.map(part => "{part}").join(":") }

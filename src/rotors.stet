@@ -7,8 +7,26 @@ import ./stray { Meter }
 type Rotor = u8 where it < 4
 
 type Machine { design: read Design, rotors: List<Rotor>, exit_uses: List<Int>, cups: List<Int> }
+  claim @exit_uses.size == 4 * @rotors.size and takes_turns(@rotors, @exit_uses)
+
+// The exits that a rotor has already passed are one use ahead of its last exit.
+spec fn takes_turns(rotors: [Rotor], exit_uses: [Int]) -> Bool {
+  every exit in 0..exit_uses.size {
+    exit_uses[exit] == exit_uses[exit / 4 * 4 + 3] + Int(exit % 4 < rotors[exit / 4])
+  }
+}
 
 pub fn run(design: Design, marbles: Marbles) -> Outcome {
+  // Every marble ends in exactly one cup.
+  claim result.cups.sum() == marbles
+
+  // No junction's exits differ in use by more than one.
+  claim every a in 0..result.exit_uses.size {
+    every b in 0..result.exit_uses.size {
+      if a / 4 == b / 4 { result.exit_uses[a] - result.exit_uses[b] <= 1 }
+    }
+  }
+
   var machine = Machine(design)
   var meter = Meter(design.proportions, marbles)
   for _ in 0..marbles {
@@ -30,6 +48,9 @@ fn Machine.new(design: Design) -> Machine {
 
 // Launches one marble until it lands, and returns its cup.
 fn Machine.deliver(edit self) -> Int {
+  claim 0 <= result < (old @cups).size
+  claim @cups == (old @cups).with_item_at(result, (old @cups)[result] + 1)
+
   loop {
     if @launch() is some(cup) { return cup }
   }
