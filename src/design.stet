@@ -21,9 +21,59 @@ pub type Design {
   pub readonly round: Int,
   pub readonly exits: List<Exit>,  // Junction j has the four from 4 * j. Junction 0 is at the top.
 }
-  claim @exits.size >= 4 and @exits.size % 4 == 0
+  claim is_wired(@exits, @proportions.parts.size) and 4 * @exits[0].share == @round
+
+  // The outlets that lead to a cup add up to its part.
+  claim every cup in 0..@proportions.parts.size {
+    share_into(@exits, cup_place(cup)) == @proportions.parts[cup]
+  }
+
+  claim splits_evenly(@exits)
+
+// Proofs give one number to each place that an exit can lead to. A junction has its own number, so
+// the top is 0, and the cups are negative.
+pub spec fn place(route: Route) -> Int {
+  match route {
+    :junction(junction) => junction
+    :top => 0
+    :cup(cup) => cup_place(cup)
+  }
+}
+
+pub spec fn cup_place(cup: Int) -> Int { -1 - cup }
+
+pub spec fn share_into(exits: [Exit], to: Int) -> Int {
+  exits.sum(exit => if place(exit.route) == to { exit.share } else { 0 })
+}
+
+// Every junction has four exits with equal shares, and each leads to a real cup, a later junction
+// or the top.
+pub spec fn is_wired(exits: [Exit], cup_count: Int) -> Bool {
+  exits.size >= 4 and exits.size % 4 == 0 and every at in 0..exits.size {
+    exits[at].share >= 1 and exits[at].share == exits[at / 4 * 4].share and match exits[at].route {
+      :junction(next) => at / 4 < next < exits.size / 4
+      :cup(cup) => cup < cup_count
+      :top => true
+    }
+  }
+}
+
+// Each exit of a junction below the top takes a quarter of what arrives there.
+pub spec fn splits_evenly(exits: [Exit]) -> Bool {
+  every junction in 1..exits.size / 4 {
+    share_into(exits, junction) == 4 * exits[4 * junction].share
+  }
+}
+
+spec fn open_share(exits: [Exit], from: Int) -> Int { exits[from..].sum(exit => exit.share) }
+
+spec fn is_power_of_four(n: Int) -> Bool {
+  n == 1 or (n > 1 and n % 4 == 0 and is_power_of_four(n / 4))
+}
 
 pub fn Design.new(asked: Proportions) -> Design {
+  claim asked.is_multiple_of(result.proportions)
+
   proportions = asked.in_lowest_terms()
   round = round_for(proportions.total)
   var owed = proportions.parts.map(part => Int(part)), spare = round - proportions.total
@@ -32,15 +82,32 @@ pub fn Design.new(asked: Proportions) -> Design {
 
   // New exits go at the end, so the larger shares are always handed out first.
   while at < exits.size {
+    invariant 0 <= at <= exits.size and owed.size == proportions.parts.size
+    invariant is_wired(exits, owed.size) and 4 * exits[0].share == round
+    invariant splits_evenly(exits)
+    invariant every exit in exits { is_power_of_four(exit.share) }
+    invariant every later in at..exits.size { exits[later].route is :top }
+    invariant spare >= 0 and every amount in owed { amount >= 0 }
+    invariant every each_cup in 0..owed.size {
+      owed[each_cup] + share_into(exits, cup_place(each_cup)) == proportions.parts[each_cup]
+    }
+
+    // The exits that are still open have just enough for what's owed.
+    invariant owed.sum() + spare == open_share(exits, at)
+
     share = exits[at].share
+    prove open_share(exits, at) == share + open_share(exits, at + 1)
+    prove open_share(exits, at + 1) >= 0
     cup = most_owed(owed)
     if owed[cup] >= share {
       owed[cup] -= share
-      exits[at].route = :cup(u32(cup))
+      connect(edit exits, at, :cup(u32(cup)))
     } else if spare >= share {
       spare -= share
     } else {
-      exits[at].route = :junction(u32(exits.size / 4))
+      prove share > 1 and share % 4 == 0
+      prove share_into(exits, exits.size / 4) == 0
+      connect(edit exits, at, :junction(u32(exits.size / 4)))
       add_junction(edit exits, share)
     }
 
@@ -55,6 +122,8 @@ pub fn Design.junction_count(self) -> Int { @exits.size / 4 }
 pub fn Design.cup_count(self) -> Int { @proportions.parts.size }
 
 fn round_for(total: Total) -> Int {
+  claim result >= max(4, total) and is_power_of_four(result)
+
   var round = 4
   while round < total { round *= 4 }
   round
@@ -62,11 +131,34 @@ fn round_for(total: Total) -> Int {
 
 // The new junction's exits lead back to the top until they're given another route.
 fn add_junction(edit exits: List<Exit>, arrivals: Int) {
+  claim every to: Int {
+    if to != 0 { share_into(exits, to) == share_into(old exits, to) }
+  }
+
+  claim every from in 0..=(old exits).size {
+    open_share(exits, from) == open_share(old exits, from) + arrivals / 4 * 4
+  }
+
   exits.grow_by(4, Exit { route: :top, share: arrivals / 4 })
+}
+
+fn connect(edit exits: List<Exit>, at: Int, route: Route) {
+  require 0 <= at < exits.size, exits[at].route is :top
+  claim every to: Int {
+    if to != 0 {
+      share_into(exits, to)
+        == share_into(old exits, to) + if place(route) == to { (old exits)[at].share } else { 0 }
+    }
+  }
+
+  claim open_share(exits, at + 1) == open_share(old exits, at + 1)
+
+  exits[at].route = route
 }
 
 fn most_owed(owed: [Int]) -> Int {
   require owed.size > 0
+  claim 0 <= result < owed.size and every amount in owed { amount <= owed[result] }
 
   var most = 0
   for cup in 1..owed.size {

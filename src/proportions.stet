@@ -22,6 +22,9 @@ pub fn Problem.message(self) -> Text {
 }
 
 pub fn Proportions.new(parts: [Part]) -> Proportions {
+  claim succeeds == (parts.size <= 1000 and parts.sum() > 0)
+  claim if succeeds { result.parts == parts }
+
   if parts.size > max_cups { fail Problem.too_many_cups }
   total = parts.sum()
   if total == 0 { fail Problem.nothing_to_fill }
