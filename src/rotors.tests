@@ -1,4 +1,3 @@
-import ./proportions { Proportions }
 import ./samples { Parts, SmallParts, proportions_of }
 
 test "5:3:1 deals its first marbles in this order" {

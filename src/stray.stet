@@ -40,10 +40,10 @@ fn Meter.take_readings(edit self, cups: [Int]) {
     @furthest = max(@furthest, @delivered * part - cups[cup] * @proportions.total)
   }
 
-  while @next_reading_at == @delivered {
+  for index in @readings.size..reading_count {
+    @next_reading_at = reading_time(index, @marbles)
+    if @next_reading_at > @delivered { return }
     @readings.push(Reading { delivered: @delivered, furthest: @furthest })
-    if @readings.size == reading_count { return }
-    @next_reading_at = reading_time(@readings.size, @marbles)
   }
 }
 
