@@ -82,7 +82,6 @@ pub fn Design.new(asked: Proportions) -> Design {
 
   // New exits go at the end, so the larger shares are always handed out first.
   while at < exits.size {
-    invariant 0 <= at <= exits.size and owed.size == proportions.parts.size
     invariant is_wired(exits, owed.size) and 4 * exits[0].share == round
     invariant splits_evenly(exits)
     invariant every exit in exits { is_power_of_four(exit.share) }
@@ -96,7 +95,6 @@ pub fn Design.new(asked: Proportions) -> Design {
     invariant owed.sum() + spare == open_share(exits, at)
 
     share = exits[at].share
-    prove open_share(exits, at) == share + open_share(exits, at + 1)
     prove open_share(exits, at + 1) >= 0
     cup = most_owed(owed)
     if owed[cup] >= share {

@@ -55,7 +55,6 @@ pub fn Proportions.in_lowest_terms(self) -> Proportions {
   prove parts.sum() == @parts.sum(part => part / factor)
   prove @total == factor * parts.sum()
   total = Total(parts.sum())
-  prove @total / total == factor
   Proportions { parts, total }
 }
 
@@ -71,25 +70,8 @@ fn common_factor(parts: [Part], total: Total) -> Int {
   claim result >= 1 and every part in parts { part % result == 0 }
 
   var factor = Int(total)
-  for at, part in parts {
-    invariant factor >= 1 and every earlier in parts[..at] { earlier % factor == 0 }
-
-    smaller = factor.gcd(part)
-    prove every earlier in parts[..at] { earlier % smaller == 0 } by {
-      divides_in_turn(smaller, factor, earlier)
-    }
-
-    factor = smaller
-  }
-
+  for part in parts { factor = factor.gcd(part) }
   factor
-}
-
-proof fn divides_in_turn(a: Int, b: Int, c: Int) {
-  require a >= 1, b >= 1, c >= 0, b % a == 0, c % b == 0
-  claim c % a == 0
-
-  prove c == (c / b) * (b / a) * a
 }
 
 pub fn Proportions.text(self) -> Text { @parts.map(part => "{part}").join(":") }

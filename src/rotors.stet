@@ -70,7 +70,6 @@ pub proof fn is_exact_at_multiples(asked: Proportions, marbles: Marbles, multipl
   if Design(asked) returns design {
     total = design.proportions.total
     factor = asked.total / total
-    prove marbles == (multiples * factor) * total
     prove marbles / total == multiples * factor and marbles % total == 0
   }
 }
@@ -103,8 +102,6 @@ pub fn run(design: Design, marbles: Marbles) -> Outcome {
 fn Machine.new(design: Design) -> Machine {
   prove every to: Int {
     uses_into(design.exits, List.filled(design.exits.size, 0), to) == 0
-  } by {
-    none_used(design.exits, List.filled(design.exits.size, 0), to)
   }
 
   Machine {
@@ -121,7 +118,6 @@ fn Machine.deliver(edit self) -> Int {
   claim @cups == (old @cups).with_item_at(result, (old @cups)[result] + 1)
 
   loop {
-    invariant @cups == old @cups and identical(@design, old @design)
     decreases (@cups.sum() + 1) * @design.round - @launches()
 
     proof launches_are_bounded(self)
