@@ -79,9 +79,11 @@ pub fn run(design: Design, marbles: Marbles) -> Outcome {
   claim result.cups.sum() == marbles
   claim terminates
 
+  // The cups are exact at each multiple of the total, and close in between.
   claim is_fair(result.cups, design.proportions)
 
   // No junction's exits differ in use by more than one.
+  claim result.exit_uses.size == design.exits.size
   claim every a in 0..result.exit_uses.size {
     every b in 0..result.exit_uses.size {
       if a / 4 == b / 4 { result.exit_uses[a] - result.exit_uses[b] <= 1 }
