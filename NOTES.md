@@ -15,3 +15,15 @@
    a moment at which either run strayed further.
 6. Ten million marbles through a few hundred junctions take seconds, and more marbles need no more
    memory.
+
+## Other rules
+- A marble that goes back to the top is launched again at once, and counts only when it lands.
+- Every rotor starts at its first exit, which is the highest in the drawing, and works downward.
+- The design is made for the proportions in lowest terms, so 50:30:10 gets the same one as 5:3:1.
+- There's always at least one junction, even for a single cup.
+- A stray is the number of marbles by which one cup is above or below its ideal share of those
+  delivered. The chart shows the furthest so far, so its lines never fall.
+- In the tables, a number without decimals is exact. Any other is rounded to two places, so "+0.00"
+  is a near miss.
+- The heading gives the number of cups if the proportions would take more than 40 characters.
+- A bad command line exits with 2, and prints nothing on standard output.
