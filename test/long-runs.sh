@@ -1,0 +1,20 @@
+#!/bin/sh
+# Long runs print just what they did when each marble was rolled through each junction in turn. The
+# checksums are of that program's reports.
+set -eu
+
+check() {
+  expected=$1 marbles=$2 seed=$3
+  shift 3
+  found=$("$PROGRAM" -n "$marbles" --seed "$seed" "$@" | cksum | cut -d ' ' -f 1)
+  test "$found" = "$expected" || { echo "$marbles marbles into $* gave another report"; exit 1; }
+}
+
+check 2965025119 100000000 1 $(seq 250)
+check 2752151383 100000000 1 1:10:45:120:210:252:210:120:45:10:1
+check 3304487176 100000000 1 5:3:1
+check 1545413533 20000003 2 $(seq 40)
+check 2119429610 20000000 3 1:0:65535
+check 1216537525 20000000 4 60000 $(seq 100)
+check 3551740780 5000000 5 $(seq 999001 1000000)
+check 695845930 3000000 18446744073709551615 7
