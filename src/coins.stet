@@ -17,7 +17,8 @@ pub fn run(design: Design, marbles: Marbles, seed: u64) -> Outcome {
     meter.record(cup, machine.cups)
   }
 
-  Outcome { cups: machine.cups, exit_uses: machine.exit_uses, readings: meter.readings }
+  readings = meter.finish(machine.cups)
+  Outcome { cups: machine.cups, exit_uses: machine.exit_uses, readings }
 }
 
 fn Machine.new(design: Design) -> Machine {

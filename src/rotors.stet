@@ -76,29 +76,49 @@ pub proof fn is_exact_at_multiples(asked: Proportions, marbles: Marbles, multipl
 
 pub fn run(design: Design, marbles: Marbles) -> Outcome {
   // Every marble ends in exactly one cup.
-  claim result.cups.sum() == marbles
+  tested claim result.cups.sum() == marbles
   claim terminates
 
   // The cups are exact at each multiple of the total, and close in between.
-  claim is_fair(result.cups, design.proportions)
+  tested claim is_fair(result.cups, design.proportions)
 
   // No junction's exits differ in use by more than one.
-  claim result.exit_uses.size == design.exits.size
-  claim every a in 0..result.exit_uses.size {
+  tested claim result.exit_uses.size == design.exits.size
+  tested claim every a in 0..result.exit_uses.size {
     every b in 0..result.exit_uses.size {
       if a / 4 == b / 4 { result.exit_uses[a] - result.exit_uses[b] <= 1 }
     }
   }
 
+  // A round of launches delivers the total, and leaves every rotor where it began. So all rounds go
+  // alike, and the run ends as the first one stood after this many marbles.
+  total = design.proportions.total
+  earlier_rounds = (marbles - 1) / total
+  in_last_round = marbles - earlier_rounds * total
+
   var machine = Machine(design)
   var meter = Meter(design.proportions, marbles)
-  for _ in 0..marbles {
+  for _ in 0..in_last_round {
     cup = machine.deliver()
     meter.record(cup, machine.cups)
   }
 
   proof cups_are_fair(machine)
-  Outcome { cups: machine.cups, exit_uses: machine.exit_uses, readings: meter.readings }
+  cups = List.filled_by(machine.cups.size, cup => {
+    machine.cups[cup] + earlier_rounds * design.proportions.parts[cup]
+  })
+
+  exit_uses = List.filled_by(design.exits.size, at => {
+    machine.exit_uses[at] + earlier_rounds * design.exits[at].share
+  })
+
+  // The meter has to see the rest of the first round. No later one strays further.
+  for _ in in_last_round..min(total, marbles) {
+    cup = machine.deliver()
+    meter.record(cup, machine.cups)
+  }
+
+  Outcome { cups, exit_uses, readings: meter.finish(machine.cups) }
 }
 
 fn Machine.new(design: Design) -> Machine {

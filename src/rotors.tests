@@ -43,3 +43,27 @@ test "it agrees with the plain version" (parts: Parts, extra: u8) {
   outcome = run(design, marbles)
   expect outcome.cups == cups and outcome.launches() == launches
 }
+
+// This rolls every marble, however many rounds there are.
+fn plain_run(design: Design, marbles: Marbles) -> Outcome {
+  var machine = Machine(design)
+  var meter = Meter(design.proportions, marbles)
+  for _ in 0..marbles {
+    cup = machine.deliver()
+    meter.record(cup, machine.cups)
+  }
+
+  readings = meter.finish(machine.cups)
+  Outcome { cups: machine.cups, exit_uses: machine.exit_uses, readings }
+}
+
+test "repeating the first round is the same as rolling every marble" (
+  parts: SmallParts,
+  extra: u8,
+) {
+  design = Design(proportions_of(parts))
+  total = design.proportions.total
+  for marbles in [total, total + 1, 3 * total, 1 + 9 * Int(extra)] {
+    expect run(design, marbles) == plain_run(design, marbles)
+  }
+}

@@ -11,18 +11,36 @@ pub const reading_count = 61
 // makes it a whole number.
 pub data Reading { delivered: Int, furthest: Int }
 
+// Makes the readings for a run of this many marbles, with no stray noted yet. They're evenly spaced
+// on a log scale, from the first marble to the last, so in a short run some of them repeat.
+pub fn blank_readings(marbles: Int) -> List<Reading> {
+  List.filled_by(reading_count, index => {
+    Reading { delivered: reading_time(index, marbles), furthest: 0 }
+  })
+}
+
+// Notes a stray that had happened by the time this many marbles were delivered.
+pub fn note(edit readings: [Reading], delivered: Int, stray: Int) {
+  for edit reading in readings {
+    if reading.delivered >= delivered { reading.furthest = max(reading.furthest, stray) }
+  }
+}
+
+pub fn next_reading(readings: [Reading], delivered: Int) -> Reading? {
+  readings.get(readings.partition_point(reading => reading.delivered <= delivered))
+}
+
 pub type Meter {
   proportions: read Proportions,
-  marbles: Int,
+  readings: List<Reading>,
   delivered: Int = 0,
   furthest: Int = 0,
   next_reading_at: Int = 1,
-  pub readonly readings: List<Reading> = [],
 }
 
-// Makes a meter for a run of this many marbles. Its readings are evenly spaced on a log scale, from
-// the first marble to the last, so in a short run some of them repeat.
-pub fn Meter.new(proportions: Proportions, marbles: Int) -> Meter { Meter { proportions, marbles } }
+pub fn Meter.new(proportions: Proportions, marbles: Int) -> Meter {
+  Meter { proportions, readings: blank_readings(marbles) }
+}
 
 // Call this after each marble has landed, with its cup and what all the cups now hold.
 pub inline fn Meter.record(edit self, cup: Int, cups: [Int]) {
@@ -34,17 +52,20 @@ pub inline fn Meter.record(edit self, cup: Int, cups: [Int]) {
   if @delivered == @next_reading_at { @take_readings(cups) }
 }
 
+// The meter may stop before the run does. The later readings then have the furthest that it saw.
+pub fn Meter.finish(edit self, cups: [Int]) -> List<Reading> {
+  @take_readings(cups)
+  @readings
+}
+
 fn Meter.take_readings(edit self, cups: [Int]) {
   // A cup that's still waiting for its next marble may be further behind than any has been.
   for cup, part in @proportions.parts {
     @furthest = max(@furthest, @delivered * part - cups[cup] * @proportions.total)
   }
 
-  for index in @readings.size..reading_count {
-    @next_reading_at = reading_time(index, @marbles)
-    if @next_reading_at > @delivered { return }
-    @readings.push(Reading { delivered: @delivered, furthest: @furthest })
-  }
+  note(edit @readings, @delivered, @furthest)
+  if next_reading(@readings, @delivered) is some(next) { @next_reading_at = next.delivered }
 }
 
 fn reading_time(index: Int, marbles: Int) -> Int {
