@@ -1,11 +1,68 @@
 import ./proportions { Part, Proportions }
 import ./samples { Parts, SmallParts, proportions_of }
 
+// The plain version rolls each marble through each junction in turn.
+type Machine { design: read Design, exit_uses: List<Int>, cups: List<Int> }
+
+fn plain_run(design: Design, marbles: Marbles, seed: u64) -> Outcome {
+  var machine = Machine(design), rng = random.new(seed)
+  var meter = Meter(design.proportions, marbles)
+  for _ in 0..marbles {
+    cup = machine.deliver(edit rng)
+    meter.record(cup, machine.cups)
+  }
+
+  readings = meter.finish(machine.cups)
+  Outcome { cups: machine.cups, exit_uses: machine.exit_uses, readings }
+}
+
+fn Machine.new(design: Design) -> Machine {
+  Machine {
+    design,
+    exit_uses: List.filled(design.exits.size, 0),
+    cups: List.filled(design.cup_count(), 0),
+  }
+}
+
+// Launches one marble until it lands, and returns its cup.
+fn Machine.deliver(edit self, edit rng: random.Rng) -> Int {
+  loop {
+    if @launch(rng.next()) is some(cup) { return cup }
+  }
+}
+
+// Rolls a marble from the top to an outlet. Returns its cup, or none if it has to go back.
+// Each junction uses up two bits of `flips`. That's enough for 32 levels, and a design has at
+// most 15.
+fn Machine.launch(edit self, flips: u64) -> Int? {
+  var junction = 0, unused = flips
+  loop {
+    exit = 4 * junction + Int(unused & 3)
+    unused >>= 2
+    @exit_uses[exit] += 1
+    match @design.exits[exit].route {
+      :junction(next) => junction = next
+      :top => return none
+      :cup(cup) => {
+        @cups[cup] += 1
+        return cup
+      }
+    }
+  }
+}
+
+test "it agrees with the plain version" (parts: Parts, extra: u8, seed: u64) {
+  design = Design(Proportions(parts + [1]))
+  marbles = Marbles(1 + 5 * Int(extra))
+  expect run(design, marbles, seed) == plain_run(design, marbles, seed)
+}
+
 test "every way that the coins can fall, taken once, gives each cup its part" (parts: SmallParts) {
   design = Design(proportions_of(parts))
-  var machine = Machine(design)
-  for flips in 0..design.round { _ = machine.launch(u64(flips)) }
-  expect machine.cups == design.proportions.parts.map(part => Int(part))
+  outlets = Outlets(design)
+  var cups = List.filled(design.cup_count() + 1, 0)
+  for flips in 0..design.round { cups[outlets.cup_of(outlets.find(u64(flips)))] += 1 }
+  expect cups[..design.cup_count()] == design.proportions.parts.map(part => Int(part))
 }
 
 test "the largest sum needs no more flips than a launch has" {

@@ -119,6 +119,9 @@ pub fn Design.junction_count(self) -> Int { @exits.size / 4 }
 
 pub fn Design.cup_count(self) -> Int { @proportions.parts.size }
 
+// Counts the junctions on the longest way down.
+pub fn Design.levels(self) -> Int { @round.trailing_zeros() / 2 }
+
 fn round_for(total: Total) -> Int {
   claim result >= max(4, total) and is_power_of_four(result)
 
