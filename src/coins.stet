@@ -1,5 +1,5 @@
 // Runs a design with junctions that flip two fair coins to choose among their four exits.
-import random
+import ./coins/flips { Flips }
 import ./coins/outlets { Outlets, add_up_junctions }
 import ./coins/roller { Roller }
 import ./design { Design }
@@ -11,7 +11,7 @@ pub fn run(design: Design, marbles: Marbles, seed: u64) -> Outcome {
   tested claim result.cups.sum() == marbles
 
   outlets = Outlets(design)
-  var roller = Roller(outlets, random.new(seed), Meter(design.proportions, marbles))
+  var roller = Roller(outlets, Flips(seed), Meter(design.proportions, marbles))
   var exit_uses = List.filled(design.exits.size, 0), left = Int(marbles)
 
   // A launch delivers at most one marble, so this never goes past the last.

@@ -1,3 +1,4 @@
+import random
 import ./proportions { Part, Proportions }
 import ./samples { Parts, SmallParts, proportions_of }
 

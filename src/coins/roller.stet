@@ -1,19 +1,14 @@
 // Rolls launches in order, with a meter on every marble.
-import random
+import ./flips { Flips }
 import ../stray { Meter, Reading }
 import ./outlets { Outlets }
 
 const batch_size = 256
 
-pub type Roller {
-  outlets: read Outlets,
-  rng: random.Rng,
-  meter: Meter,
-  pub readonly cups: List<Int>,
-}
+pub type Roller { outlets: read Outlets, flips: Flips, meter: Meter, pub readonly cups: List<Int> }
 
-pub fn Roller.new(outlets: Outlets, rng: random.Rng, take meter: Meter) -> Roller {
-  Roller { outlets, rng, meter, cups: List.filled(outlets.design.cup_count(), 0) }
+pub fn Roller.new(outlets: Outlets, flips: Flips, take meter: Meter) -> Roller {
+  Roller { outlets, flips, meter, cups: List.filled(outlets.design.cup_count(), 0) }
 }
 
 // Returns how many of the launches landed.
@@ -22,7 +17,7 @@ pub inline fn Roller.roll(edit self, launches: Int, on_outlet: fn(Int)) -> Int {
   while left > 0 {
     var landed = 0
     for _ in 0..min(left, batch_size) {
-      outlet = @outlets.find(@rng.next())
+      outlet = @outlets.find(@flips.next())
       on_outlet(outlet)
       cup = @outlets.cup_of(outlet)
       landings[landed] = cup

@@ -1,0 +1,128 @@
+// The coin flips: 64 for each launch, just as random.new(seed) would give them.
+//
+// The generator, xoshiro256**, is written out here because the library's can't skip ahead. Its
+// step is linear in the bits of its state. So the state after n steps is an exclusive or of some of
+// the next 256 states, and the remainder of x^n by the step's polynomial says which.
+import arrays
+import cpu/simd512
+
+pub const lane_count = 8
+
+// A number for each lane.
+pub type Row = [u64; lane_count]
+
+// Lanes can start 2^order launches apart.
+pub const min_order = 8
+pub const max_order = 18
+pub type Order = Int where min_order <= it <= max_order
+
+// xoshiro calls its words s0 to s3. Keeping the next s1 in place of s2 saves an operation a step.
+pub type Flips { s0: u64, s1: u64, next_s1: u64, s3: u64 }
+
+pub fn Flips.new(seed: u64) -> Flips {
+  [s0, s1, s2, s3] = arrays.map([u64(1), 2, 3, 4], index => split_mix(seed, index))
+  Flips { s0, s1, next_s1: s0 ^ s1 ^ s2, s3 }
+}
+
+fn split_mix(seed: u64, index: u64) -> u64 {
+  var mixed = seed +% index *% 0x9e37_79b9_7f4a_7c15
+  mixed = (mixed ^ (mixed >> 30)) *% 0xbf58_476d_1ce4_e5b9
+  mixed = (mixed ^ (mixed >> 27)) *% 0x94d0_49bb_1331_11eb
+  mixed ^ (mixed >> 31)
+}
+
+pub inline fn Flips.next(edit self) -> u64 {
+  flips = (@s1 *% 5).rotate_left(7) *% 9
+  self = @stepped()
+  flips
+}
+
+inline fn Flips.stepped(self) -> Flips {
+  mixed = @s1 ^ @s3
+  s0 = @s0 ^ mixed
+  Flips { s0, s1: @next_s1, next_s1: s0 ^ @s1 ^ (@s1 <<% 17), s3: mixed.rotate_left(45) }
+}
+
+// Eight generators that step together.
+pub type Lanes { s0: Row, s1: Row, next_s1: Row, s3: Row }
+
+// Lane k starts k * 2^order launches after these flips do.
+pub simd fn Flips.spread(self, order: Order) -> Lanes {
+  simd512.enable()
+  var lanes = Lanes { s0: [0; 8], s1: [0; 8], next_s1: [0; 8], s3: [0; 8] }, flips = self
+  for word in skips[order - min_order] {
+    var terms = word
+    for _ in 0..64 {
+      for k in 0..lane_count {
+        mask = 0 -% (terms[k] & 1)
+        lanes.s0[k] ^= flips.s0 & mask
+        lanes.s1[k] ^= flips.s1 & mask
+        lanes.next_s1[k] ^= flips.next_s1 & mask
+        lanes.s3[k] ^= flips.s3 & mask
+        terms[k] >>= 1
+      }
+
+      flips = flips.stepped()
+    }
+  }
+
+  lanes
+}
+
+pub inline fn Lanes.lane(self, k: Int) -> Flips {
+  Flips { s0: @s0[k], s1: @s1[k], next_s1: @next_s1[k], s3: @s3[k] }
+}
+
+// Takes one launch's flips from each lane.
+pub inline fn Lanes.next(edit self) -> Row {
+  var row = [u64(0); lane_count]
+  for k in 0..lane_count {
+    var flips = @lane(k)
+    row[k] = flips.next()
+    (@s0[k], @s1[k], @next_s1[k], @s3[k]) = (flips.s0, flips.s1, flips.next_s1, flips.s3)
+  }
+
+  row
+}
+
+// A bit for each power of x below 256, lowest first. Adding is exclusive or.
+type Polynomial = [u64; 4]
+
+// The characteristic polynomial of xoshiro256's step is x^256 plus this.
+const modulus: Polynomial = [
+  0x9d11_6f2b_b0f0_f001, 0x0280_002b_cefd_1a5e, 0x04b4_edcf_2625_9f85, 0x0003_c03c_3f3e_cb19,
+]
+
+// For each order, the words of the polynomials that take each lane to its start.
+const skips = make_skips()
+
+fn make_skips() -> [[Row; 4]; max_order - min_order + 1] {
+  var table = [[[u64(0); lane_count]; 4]; max_order - min_order + 1]
+  var stride: Polynomial = [2, 0, 0, 0]
+  for _ in 0..min_order { stride = product(stride, stride) }
+  for edit words in table {
+    var skip: Polynomial = [1, 0, 0, 0]
+    for k in 0..lane_count {
+      for word in 0..4 { words[word][k] = skip[word] }
+      skip = product(skip, stride)
+    }
+
+    stride = product(stride, stride)
+  }
+
+  table
+}
+
+fn product(a: Polynomial, b: Polynomial) -> Polynomial {
+  var sum: Polynomial = [0; 4]
+  for power in reverse 0..256 {
+    overflow = sum[3] >> 63
+    term = (b[power / 64] >> (power % 64)) & 1
+    for word in reverse 0..4 {
+      carry = if word > 0 { sum[word - 1] >> 63 } else { 0 }
+      sum[word] = ((sum[word] <<% 1) | carry) ^ (overflow * modulus[word]) ^ (term * a[word])
+    }
+  }
+
+  sum
+}
