@@ -1,18 +1,19 @@
 // Runs a design with junctions that flip two fair coins to choose among their four exits.
-import ./coins/flips { Flips }
 import ./coins/outlets { Outlets, add_up_junctions }
 import ./coins/roller { Roller }
+import ./coins/survey { Pace }
+import ./coins/tally { Tally }
 import ./design { Design }
 import ./outcome { Marbles, Outcome }
-import ./stray { Meter }
 
-pub fn run(design: Design, marbles: Marbles, seed: u64) -> Outcome {
+pub fn run(design: Design, marbles: Marbles, seed: u64, pace: Pace = Pace {}) -> Outcome {
   // Every marble ends in exactly one cup.
   tested claim result.cups.sum() == marbles
 
   outlets = Outlets(design)
-  var roller = Roller(outlets, Flips(seed), Meter(design.proportions, marbles))
-  var exit_uses = List.filled(design.exits.size, 0), left = Int(marbles)
+  bulk = survey.run(Tally(outlets), marbles, seed, pace)
+  var roller = Roller(outlets, bulk.flips, bulk.position, bulk.readings)
+  var exit_uses = bulk.outlet_uses, left = marbles - bulk.position.delivered
 
   // A launch delivers at most one marble, so this never goes past the last.
   while left > 0 {

@@ -1,4 +1,5 @@
 import random
+import ./stray { Meter }
 import ./proportions { Part, Proportions }
 import ./samples { Parts, SmallParts, proportions_of }
 
@@ -56,6 +57,28 @@ test "it agrees with the plain version" (parts: Parts, extra: u8, seed: u64) {
   design = Design(Proportions(parts + [1]))
   marbles = Marbles(1 + 5 * Int(extra))
   expect run(design, marbles, seed) == plain_run(design, marbles, seed)
+}
+
+// At this pace, a short run has several waves, and settles its suspects along the way.
+const hurried = Pace { chunks_per_wave: 3, max_suspects: 2 }
+
+test "a run of several waves agrees with the plain version" (parts: Parts, extra: u8, seed: u64) {
+  design = Design(Proportions(parts + [1]))
+  marbles = Marbles(2048 + 40 * Int(extra))
+  expect run(design, marbles, seed, hurried) == plain_run(design, marbles, seed)
+}
+
+// These are long enough for chunks with several checks, and for most chunks to be cleared.
+test "a long run agrees with the plain version" {
+  set_time_limit(120s)
+  parts = each(
+    [Part(5), 3, 1].map(part => part),
+    [Part(1), 10, 45, 120, 210, 252, 210, 120, 45, 10, 1].map(part => part),
+    List.filled_by(250, cup => Part(cup + 1)),
+    List.filled_by(30, cup => Part(1_000_000 - cup)),
+  )
+  design = Design(Proportions(parts))
+  expect run(design, 400_000, 1) == plain_run(design, 400_000, 1)
 }
 
 test "every way that the coins can fall, taken once, gives each cup its part" (parts: SmallParts) {

@@ -42,6 +42,11 @@ pub fn Meter.new(proportions: Proportions, marbles: Int) -> Meter {
   Meter { proportions, readings: blank_readings(marbles) }
 }
 
+// Makes a meter that starts partway through a run, and adds to these readings.
+pub fn Meter.resume(proportions: Proportions, readings: [Reading], delivered: Int) -> Meter {
+  Meter { proportions, readings, delivered, next_reading_at: delivered + 1 }
+}
+
 // Call this after each marble has landed, with its cup and what all the cups now hold.
 pub inline fn Meter.record(edit self, cup: Int, cups: [Int]) {
   @delivered += 1

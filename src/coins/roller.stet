@@ -1,14 +1,17 @@
 // Rolls launches in order, with a meter on every marble.
 import ./flips { Flips }
 import ../stray { Meter, Reading }
+import ./gauge { Position }
 import ./outlets { Outlets }
 
 const batch_size = 256
 
 pub type Roller { outlets: read Outlets, flips: Flips, meter: Meter, pub readonly cups: List<Int> }
 
-pub fn Roller.new(outlets: Outlets, flips: Flips, take meter: Meter) -> Roller {
-  Roller { outlets, flips, meter, cups: List.filled(outlets.design.cup_count(), 0) }
+// Takes up a run at this position, with the strays that are known so far.
+pub fn Roller.new(outlets: Outlets, flips: Flips, position: Position, known: [Reading]) -> Roller {
+  meter = Meter.resume(outlets.design.proportions, known, position.delivered)
+  Roller { outlets, flips, meter, cups: position.cups }
 }
 
 // Returns how many of the launches landed.
