@@ -85,6 +85,22 @@ pub inline fn Lanes.next(edit self) -> Row {
   row
 }
 
+// Takes 64 / width launches from each lane, and packs the low `width` bits of each into a word. It
+// leaves out the generator's last step, so each field has still to be multiplied by 9.
+pub inline fn Lanes.next_packed(edit self, width: Int) -> Row {
+  var packed = [u64(0); lane_count]
+  for field in 0..64 / width {
+    mask = ((u64(1) << width) - 1) << (width * field)
+    for k in 0..lane_count {
+      packed[k] |= ((@s1[k] <<% 2) +% @s1[k]).rotate_left((7 + width * field) % 64) & mask
+    }
+
+    _ = @next()
+  }
+
+  packed
+}
+
 // A bit for each power of x below 256, lowest first. Adding is exclusive or.
 type Polynomial = [u64; 4]
 

@@ -4,11 +4,12 @@
 // A cup's surplus is what it holds less its ideal share, times the proportions' total. The gauge
 // only checks the surpluses now and then. Between two checks, a surplus can't go above the first or
 // below the second by more than that cup's own marbles add to it.
-import ../proportions { Proportions }
+import arrays
+import ../proportions { Proportions, max_cups }
 import ./flips { lane_count }
 
-// A count for each lane.
-pub type Counts = [u16; lane_count]
+// A number of marbles for each lane.
+pub type Sums = [u32; lane_count]
 
 // What a cup got, and its highest and lowest surplus at a check, if it had started from none.
 pub data Swing { landed: Int, high: Int, low: Int }
@@ -21,10 +22,10 @@ type Surpluses = [Int; lane_count]
 // Follows a stretch in each lane.
 pub type Gauge {
   proportions: read Proportions,
-  landed: List<Counts>,
+  landed: List<Sums>,
   highs: List<Surpluses>,
   lows: List<Surpluses>,
-  delivered: [Int; lane_count] = [0; lane_count],
+  delivered: Sums = [0; lane_count],
   leeway: Surpluses = [0; lane_count],
 }
 
@@ -32,33 +33,38 @@ pub fn Gauge.new(proportions: Proportions) -> Gauge {
   cup_count = proportions.parts.size
   Gauge {
     proportions,
-    landed: List.filled(cup_count, [u16(0); lane_count]),
+    landed: List.filled(cup_count, [u32(0); lane_count]),
     highs: List.filled(cup_count, [0; lane_count]),
     lows: List.filled(cup_count, [0; lane_count]),
   }
 }
 
 // `landed_in` gives all that a cup has had so far.
-pub inline fn Gauge.check(edit self, landed_in: fn(Int) -> Counts) {
-  total = @proportions.total
-  var delivered = [0; lane_count], leeway = @leeway
-  for cup, part in @proportions.parts {
-    landed = landed_in(cup)
-    before = @landed[cup]
-    for k in 0..lane_count {
-      delivered[k] += landed[k]
-      leeway[k] = max(leeway[k], (Int(landed[k]) - Int(before[k])) * (total - part))
-    }
+pub inline fn Gauge.check(edit self, landed_in: fn(Int) -> Sums) {
+  require @proportions.parts.size <= max_cups
 
-    @landed[cup] = landed
+  total = @proportions.total
+  parts = @proportions.parts[..]
+  var sum = [0; lane_count], leeway = @leeway
+  for cup, part in parts {
+    invariant every k in 0..lane_count { 0 <= sum[k] <= cup * 0xffff_ffff }
+
+    landed = landed_in(cup)
+    before = replace(edit @landed[cup], landed)
+    sum = arrays.filled_by(k => sum[k] + landed[k])
+    gain = u32(total - part)
+    for k in 0..lane_count {
+      leeway[k] = max(leeway[k], (Int(landed[k]) - before[k]) * gain)
+    }
   }
 
+  delivered = arrays.map(sum, count => u32(count))
   (@delivered, @leeway) = (delivered, leeway)
-  for cup, part in @proportions.parts {
+  for cup, part in parts {
     landed = @landed[cup]
     var high = @highs[cup], low = @lows[cup]
     for k in 0..lane_count {
-      surplus = Int(landed[k]) * total - delivered[k] * part
+      surplus = Int(landed[k]) * total - Int(delivered[k]) * part
       (high[k], low[k]) = (max(high[k], surplus), min(low[k], surplus))
     }
 
@@ -82,7 +88,7 @@ pub fn Gauge.stretch(self, first_lane: Int, end_lane: Int) -> Stretch {
   })
 
   leeway = @leeway[first_lane..end_lane].max() else panic("a stretch has at least one lane")
-  Stretch { swings, delivered: @delivered[first_lane..end_lane].sum(), leeway }
+  Stretch { swings, delivered: @delivered[first_lane..end_lane].sum(n => Int(n)), leeway }
 }
 
 // What the cups hold at some point in a run.

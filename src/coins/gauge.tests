@@ -20,7 +20,7 @@ test "it's exact at the checks, and its leeway covers the marbles in between" (
   blocks: Blocks,
 ) {
   proportions = proportions_of(parts)
-  var gauge = Gauge(proportions), landed = List.filled(parts.size, [u16(0); lane_count])
+  var gauge = Gauge(proportions), landed = List.filled(parts.size, [u32(0); lane_count])
   for block in blocks {
     for k, landings in block {
       for landing in landings { landed[Int(landing) % parts.size][k] += 1 }

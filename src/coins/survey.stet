@@ -7,10 +7,11 @@
 import parallel
 import ../outcome { Marbles }
 import ../stray { Reading, blank_readings, next_reading, note }
-import ./flips { Flips, Order, lane_count, min_order }
+import ./chunk { Chunk, ChunkOrder, max_chunk_order }
+import ./flips { Flips, lane_count, min_order }
 import ./gauge { Position, Stretch }
 import ./roller { Roller }
-import ./tally { Chunk, Tally, max_chunk_order }
+import ./tally { Tally }
 
 // These change the time and the memory that a survey takes, and never its answer.
 pub data Pace {
@@ -21,8 +22,8 @@ pub data Pace {
 
 type Suspect { chunk: Chunk, start: Position, ceiling: Int }
 
-// Each of a wave's chunks goes to a slot. It keeps the uses of all that it has had.
-type Slot { stretch: Stretch, outlet_uses: List<u32> }
+// Each of a wave's chunks goes to a slot. It adds up the buckets of all that it has had.
+type Slot { stretch: Stretch, buckets: List<u32> }
 
 pub data Survey {
   flips: Flips,  // These are for the next launch.
@@ -44,7 +45,7 @@ pub fn run(tally: Tally, marbles: Marbles, seed: u64, pace: Pace = Pace {}) -> S
   var slots = List<Slot>(), suspects = List<Suspect>()
   while marbles - survey.position.delivered >= lane_count << min_order {
     chunks = survey.plan_wave(tally, marbles, pace)
-    slots.grow_to(chunks.size, Slot.empty(design.exits.size))
+    slots.grow_to(chunks.size, Slot.empty(tally.bucket_outlets.size))
     slots[..chunks.size].parallel_each((at, edit slot) => slot.fill(tally, chunks[at]))
     for at, chunk in chunks {
       if survey.append(tally, chunk, slots[at].stretch) is some(suspect) { suspects.push(suspect) }
@@ -56,7 +57,9 @@ pub fn run(tally: Tally, marbles: Marbles, seed: u64, pace: Pace = Pace {}) -> S
 
   survey.settle(tally, suspects)
   for slot in slots {
-    for outlet, uses in slot.outlet_uses { survey.outlet_uses[outlet] += uses }
+    for bucket, outlet in tally.bucket_outlets {
+      survey.outlet_uses[outlet] += slot.buckets[bucket]
+    }
   }
 
   survey
@@ -67,9 +70,9 @@ pub fn run(tally: Tally, marbles: Marbles, seed: u64, pace: Pace = Pace {}) -> S
 fn Survey.plan_wave(edit self, tally: Tally, marbles: Marbles, pace: Pace) -> List<Chunk> {
   left = marbles - @position.delivered
   wanted = min(@position.delivered / 16, left / 8) / lane_count
-  order = Order((wanted.bit_width() - 1).clamp(min_order, pace.max_order))
+  order = ChunkOrder((wanted.bit_width() - 1).clamp(min_order, pace.max_order))
   block_order =
-    Order(min(order, (tally.outlets.design.exits.size.bit_width() + 1).clamp(min_order, 13)))
+    ChunkOrder(min(order, (tally.outlets.design.exits.size.bit_width() + 1).clamp(min_order, 13)))
   count = min(left / (lane_count << order), pace.chunks_per_wave)
 
   var chunks = List<Chunk>()
@@ -86,17 +89,15 @@ fn Survey.plan_wave(edit self, tally: Tally, marbles: Marbles, pace: Pace) -> Li
   chunks
 }
 
-fn Slot.empty(exit_count: Int) -> Slot {
+fn Slot.empty(bucket_count: Int) -> Slot {
   stretch = Stretch { swings: [], delivered: 0, leeway: 0 }
-  Slot { stretch, outlet_uses: List.filled(exit_count, u32(0)) }
+  Slot { stretch, buckets: List.filled(bucket_count, u32(0)) }
 }
 
 simd fn Slot.fill(edit self, tally: Tally, chunk: Chunk) {
   (gauge, counts) = tally.count(chunk)
   @stretch = gauge.stretch(0, lane_count)
-  for outlet, by_lane in counts {
-    @outlet_uses[outlet] += u32(by_lane.sum(count => Int(count)))
-  }
+  for bucket, by_lane in counts { @buckets[bucket] += u32(by_lane.sum(count => Int(count))) }
 }
 
 // Puts the chunk's stretch on the end of the run.
@@ -136,7 +137,7 @@ fn Suspect.examine(self, tally: Tally, known: [Reading]) -> List<Reading> {
     stretch = gauge.stretch(k, k + 1)
     if is_above(position.furthest_in(stretch, proportions) + stretch.leeway, position, readings) {
       var roller = Roller(tally.outlets, lanes.lane(k), position, readings)
-      _ = roller.roll(1 << @chunk.order, _ => {})
+      _ = roller.roll(@chunk.steps(), _ => {})
       readings = roller.readings()
     }
 

@@ -1,53 +1,85 @@
 // Counts where a chunk of launches go, in all its lanes at once.
+import hint
 import cpu/simd512
-import ./flips { Flips, Lanes, Order, lane_count }
-import ./gauge { Counts, Gauge }
+import ./chunk { Chunk, Counts }
+import ./flips { lane_count }
+import ./gauge { Gauge, Sums }
 import ./outlets { Outlets }
+import ./paths { Paths }
 
-// A lane's counts are 16 bits wide.
-pub const max_chunk_order = 15
-
-// Each lane has 2^order launches, and the gauge checks the cups after every 2^block_order of them.
-pub data Chunk { start: Flips, order: Order, block_order: Order }
-  where block_order <= order <= max_chunk_order
-
-pub fn Chunk.lanes(self) -> Lanes { @start.spread(@order) }
+// A method counts launches in buckets. All the launches in a bucket have the same outlet.
+type Method = by_table | by_path(Paths)
 
 pub type Tally {
   pub readonly outlets: read Outlets,
-  by_cup: List<List<u16>>,  // The outlets that lead to each cup.
+  method: Method,
+  pub readonly bucket_outlets: List<u16>,
+  by_cup: List<List<u16>>,  // The buckets that lead to each cup.
 }
 
 pub fn Tally.new(outlets: Outlets) -> Tally {
-  var by_cup = List.filled(outlets.design.cup_count(), List<u16>())
-  for at, exit in outlets.design.exits {
-    if exit.route is :cup(cup) { by_cup[cup].push(u16(at)) }
+  design = outlets.design
+  method = if Paths.of(design) is some(paths) { Method.by_path(paths) } else { Method.by_table }
+  bucket_outlets = match method {
+    :by_table => List.filled_by(design.exits.size, exit => u16(exit))
+    :by_path(paths) => paths.bucket_outlets(outlets)
   }
 
-  Tally { outlets, by_cup }
+  var by_cup = List.filled(design.cup_count(), List<u16>())
+  for bucket, outlet in bucket_outlets {
+    if design.exits[outlet].route is :cup(cup) { by_cup[cup].push(u16(bucket)) }
+  }
+
+  Tally { outlets, method, bucket_outlets, by_cup }
 }
 
-// Returns the gauge, and how often each lane used each outlet.
+// Returns the gauge, and how many launches each lane put in each bucket.
 pub simd fn Tally.count(self, chunk: Chunk) -> (Gauge, List<Counts>) {
   simd512.enable()
-  var lanes = chunk.lanes(), gauge = Gauge(@outlets.design.proportions)
-  var counts = List.filled(@outlets.design.exits.size, [u16(0); lane_count])
-  for _ in 0..1 << (chunk.order - chunk.block_order) {
-    for _ in 0..1 << chunk.block_order {
-      for k, flips in lanes.next() { counts[@outlets.find(flips)][k] += 1 }
-    }
-
-    gauge.check(cup => sum_of(counts, @by_cup[cup]))
+  var gauge = Gauge(@outlets.design.proportions)
+  counts = match @method {
+    :by_table => count_by_table(@outlets, chunk, so_far => @check(so_far, edit gauge))
+    :by_path(paths) => paths.count(chunk, so_far => @check(so_far, edit gauge))
   }
 
   (gauge, counts)
 }
 
-inline fn sum_of(counts: [Counts], outlets: [u16]) -> Counts {
-  var sum = [u16(0); lane_count]
-  for outlet in outlets {
-    for k in 0..lane_count { sum[k] += counts[outlet][k] }
+// This suits any design. Each exit has a bucket.
+inline fn count_by_table(
+  outlets: Outlets,
+  chunk: Chunk,
+  after_block: fn([Counts]),
+) -> List<Counts> {
+  var lanes = chunk.lanes(), counts = List.filled(outlets.design.exits.size, [u16(0); lane_count])
+  for step in 1..=chunk.steps() {
+    for k, flips in lanes.next() { counts[outlets.find(flips)][k] += 1 }
+    if chunk.ends_block(step) { after_block(counts) }
   }
 
-  sum
+  counts
+}
+
+simd fn Tally.check(self, counts: [Counts], edit gauge: Gauge) {
+  hint.no_inline()
+  simd512.enable()
+  gauge.check(cup => sum_of(counts, @by_cup[cup]))
+}
+
+inline fn sum_of(counts: [Counts], buckets: [u16]) -> Sums {
+  require buckets.size <= 65_536
+
+  var sums = [u32(0); lane_count]
+  for at, bucket in buckets {
+    invariant every k in 0..lane_count { sums[k] <= 65_535 * at }
+
+    row = counts[bucket]
+    for k in 0..lane_count {
+      invariant every lane in 0..lane_count { sums[lane] <= 65_535 * (at + Int(lane < k)) }
+
+      sums[k] += row[k]
+    }
+  }
+
+  sums
 }
