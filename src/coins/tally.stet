@@ -6,9 +6,17 @@ import ./flips { lane_count }
 import ./gauge { Gauge, Sums }
 import ./outlets { Outlets }
 import ./paths { Paths }
+import ./planes { Planes }
+import ../design { Design }
 
 // A method counts launches in buckets. All the launches in a bucket have the same outlet.
-type Method = by_table | by_path(Paths)
+type Method = by_table | by_path(Paths) | by_plane(Planes)
+
+fn fastest_method(design: Design) -> Method {
+  if Planes.of(design) is some(planes) { return :by_plane(planes) }
+  if Paths.of(design) is some(paths) { return :by_path(paths) }
+  :by_table
+}
 
 pub type Tally {
   pub readonly outlets: read Outlets,
@@ -18,11 +26,15 @@ pub type Tally {
 }
 
 pub fn Tally.new(outlets: Outlets) -> Tally {
+  Tally.with_method(outlets, fastest_method(outlets.design))
+}
+
+fn Tally.with_method(outlets: Outlets, take method: Method) -> Tally {
   design = outlets.design
-  method = if Paths.of(design) is some(paths) { Method.by_path(paths) } else { Method.by_table }
   bucket_outlets = match method {
     :by_table => List.filled_by(design.exits.size, exit => u16(exit))
     :by_path(paths) => paths.bucket_outlets(outlets)
+    :by_plane(planes) => planes.bucket_outlets
   }
 
   var by_cup = List.filled(design.cup_count(), List<u16>())
@@ -40,6 +52,7 @@ pub simd fn Tally.count(self, chunk: Chunk) -> (Gauge, List<Counts>) {
   counts = match @method {
     :by_table => count_by_table(@outlets, chunk, so_far => @check(so_far, edit gauge))
     :by_path(paths) => paths.count(chunk, so_far => @check(so_far, edit gauge))
+    :by_plane(planes) => planes.count(chunk, so_far => @check(so_far, edit gauge))
   }
 
   (gauge, counts)

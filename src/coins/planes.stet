@@ -1,0 +1,155 @@
+// Counts launches through a small design, 64 in each lane at a time.
+//
+// A plane is a word with one bit from each of 64 launches. The launches that take an exit are those
+// that reach its junction and make its turn, which is the `and` of two planes.
+import hint
+import cpu/simd512
+import ../design { Design }
+import ./chunk { Chunk, Counts }
+import ./flips { Lanes, Row, lane_count }
+
+// The time grows with the number of junctions. Past this many, it's quicker to count by paths.
+const max_junctions = 48
+const max_levels = 8
+
+// A group is this many planes of one kind, from launches that follow each other.
+const group_size = 4
+type Group = [Row; group_size]
+type Word = Int where 0 <= it < group_size
+
+type Junction = u8 where it < max_junctions
+
+// Four times a level, plus the exit that's taken there.
+type Turn = u8 where it < 4 * max_levels
+
+type Way { junction: Junction, turn: Turn }
+
+pub type Planes {
+  levels: Int,
+  into_junctions: List<Way>,  // These are for junction 1 and onward.
+  into_buckets: List<Way>,    // Each outlet has a bucket.
+  pub readonly bucket_outlets: List<u16>,
+}
+
+// Returns none if the design is too large.
+pub fn Planes.of(design: Design) -> Planes? {
+  if design.levels() > max_levels or design.junction_count() > max_junctions { return none }
+  var into_junctions = List<Way>(), into_buckets = List<Way>(), bucket_outlets = List<u16>()
+  for at, exit in design.exits {
+    level = (design.round / exit.share).trailing_zeros() / 2 - 1
+    way = Way { junction: u8(at / 4), turn: u8(4 * level + at % 4) }
+    if exit.route is :junction(_) {
+      into_junctions.push(way)  // A design numbers its junctions in this order.
+    } else {
+      into_buckets.push(way)
+      bucket_outlets.push(u16(at))
+    }
+  }
+
+  Planes { levels: design.levels(), into_junctions, into_buckets, bucket_outlets }
+}
+
+pub inline fn Planes.count(self, chunk: Chunk, after_block: fn([Counts])) -> List<Counts> {
+  var lanes = chunk.lanes(), counts = List.filled(@into_buckets.size, [u16(0); lane_count])
+  var turns = [[[u64(0); lane_count]; group_size]; 4 * max_levels]
+  var arrivals = [[[u64.max_value(); lane_count]; group_size]; max_junctions]
+  for done in 0..chunk.steps() / (64 * group_size) {
+    for word in 0..group_size {
+      match @levels {
+        1..=2 => next_turns<4, 2>(edit lanes, word, edit turns)
+        3..=4 => next_turns<8, 4>(edit lanes, word, edit turns)
+        5..=6 => next_turns<16, 6>(edit lanes, word, edit turns)
+        else => next_turns<16, 8>(edit lanes, word, edit turns)
+      }
+    }
+
+    for before, way in @into_junctions {
+      arrivals[before + 1] = both(arrivals[way.junction], turns[way.turn])
+    }
+
+    for bucket, way in @into_buckets {
+      add_launches(both(arrivals[way.junction], turns[way.turn]), edit counts[bucket])
+    }
+
+    if chunk.ends_block(64 * group_size * (done + 1)) { after_block(counts) }
+  }
+
+  counts
+}
+
+inline fn both(a: Group, b: Group) -> Group {
+  var group = [[u64(0); lane_count]; group_size]
+  for word in 0..group_size {
+    for k in 0..lane_count { group[word][k] = a[word][k] & b[word][k] }
+  }
+
+  group
+}
+
+inline fn add_launches(group: Group, edit counts: Counts) {
+  var found = [u64(0); lane_count]
+  for word in 0..group_size {
+    for k in 0..lane_count { found[k] += u64(group[word][k].count_ones()) }
+  }
+
+  for k in 0..lane_count { counts[k] += u16(found[k]) }
+}
+
+// Takes 64 launches from each lane, and makes a plane of those that would make each turn. That
+// needs two bits for each level, and it takes `width`, which is a power of two.
+simd fn next_turns<width, levels>(
+  edit lanes: Lanes,
+  word: Word,
+  edit turns: [Group; 4 * max_levels],
+) {
+  hint.no_inline()
+  simd512.enable()
+  var own = lanes, planes = [[u64(0); lane_count]; width]
+  for at in 0..width { planes[at] = own.next_packed(width) }
+  lanes = own
+
+  transpose(edit planes)
+  times_nine(edit planes)
+  for level in 0..levels {
+    for turn in 0..4 {
+      var row = [u64(0); lane_count]
+      for k in 0..lane_count {
+        low = if turn % 2 == 1 { planes[2 * level][k] } else { ~planes[2 * level][k] }
+        high = if turn / 2 == 1 { planes[2 * level + 1][k] } else { ~planes[2 * level + 1][k] }
+        row[k] = low & high
+      }
+
+      turns[4 * level + turn][word] = row
+    }
+  }
+}
+
+// Turns rows of packed fields into a plane for each bit. That shuffles the launches, but it does so
+// in the same way in every plane.
+inline fn transpose<width>(edit rows: [Row; width]) {
+  for stage in 0..4 {
+    gap = 8 >> stage
+    lower = u64.max_value() / ((u64(1) << gap) + 1)  // These are the bits whose place has no `gap`.
+    for at in 0..width {
+      if at & gap != 0 or at + gap >= width { continue }
+      for k in 0..lane_count {
+        (a, b) = (rows[at][k], rows[at + gap][k])
+        rows[at][k] = (a & lower) | ((b <<% gap) & ~lower)
+        rows[at + gap][k] = ((a >> gap) & lower) | (b & ~lower)
+      }
+    }
+  }
+}
+
+// Adds each launch's number to eight times itself, a bit at a time.
+inline fn times_nine<width>(edit planes: [Row; width]) {
+  before = planes
+  var carry = [u64(0); lane_count]
+  for bit in 3..width {
+    for k in 0..lane_count {
+      (a, b) = (before[bit][k], before[bit - 3][k])
+      planes[bit][k] = a ^ b ^ carry[k]
+      carry[k] = (a & b) | (carry[k] & (a | b))
+    }
+  }
+}
