@@ -1,9 +1,8 @@
-// Bounds how far the cups stray during a stretch of launches, without knowing what they held
-// before.
+// Bounds how far the cups stray in a stretch of launches, without knowing what they held before.
 //
 // A cup's surplus is what it holds less its ideal share, times the proportions' total. The gauge
-// only checks the surpluses now and then. Between two checks, a surplus can't go above the first or
-// below the second by more than that cup's own marbles add to it.
+// only sees the cups now and then. In between, a surplus went highest if the cup's own marbles all
+// came first, and lowest if they all came last.
 import arrays
 import ../proportions { Proportions, max_cups }
 import ./flips { lane_count }
@@ -11,101 +10,96 @@ import ./flips { lane_count }
 // A number of marbles for each lane.
 pub type Sums = [u32; lane_count]
 
-// What a cup got, and its highest and lowest surplus at a check, if it had started from none.
+// What a cup got, and limits that its surplus didn't pass, if it had started from none.
 pub data Swing { landed: Int, high: Int, low: Int }
 
-// No surplus was further than `leeway` outside its swing, even between checks.
-pub data Stretch { swings: List<Swing>, delivered: Int, leeway: Int }
+pub data Stretch { swings: List<Swing>, delivered: Int }
 
-type Surpluses = [Int; lane_count]
+// This is one cup's swing in each lane.
+type Track { high: [Int; lane_count], low: [Int; lane_count], landed: Sums, before: Sums }
 
-// Follows a stretch in each lane.
-pub type Gauge {
-  proportions: read Proportions,
-  landed: List<Sums>,
-  highs: List<Surpluses>,
-  lows: List<Surpluses>,
-  delivered: Sums = [0; lane_count],
-  leeway: Surpluses = [0; lane_count],
-}
+pub type Gauge { proportions: read Proportions, tracks: List<Track>, delivered: Sums }
 
 pub fn Gauge.new(proportions: Proportions) -> Gauge {
-  cup_count = proportions.parts.size
-  Gauge {
-    proportions,
-    landed: List.filled(cup_count, [u32(0); lane_count]),
-    highs: List.filled(cup_count, [0; lane_count]),
-    lows: List.filled(cup_count, [0; lane_count]),
-  }
+  blank = Track { high: [0; 8], low: [0; 8], landed: [0; 8], before: [0; 8] }
+  Gauge { proportions, tracks: List.filled(proportions.parts.size, blank), delivered: [0; 8] }
 }
 
 // `landed_in` gives all that a cup has had so far.
 pub inline fn Gauge.check(edit self, landed_in: fn(Int) -> Sums) {
-  require @proportions.parts.size <= max_cups
+  require @tracks.size <= max_cups
 
-  total = @proportions.total
-  parts = @proportions.parts[..]
-  var sum = [0; lane_count], leeway = @leeway
-  for cup, part in parts {
+  edit tracks = @tracks[..]
+  var sum = [0; lane_count]
+  for cup in 0..tracks.size {
     invariant every k in 0..lane_count { 0 <= sum[k] <= cup * 0xffff_ffff }
 
     landed = landed_in(cup)
-    before = replace(edit @landed[cup], landed)
+    (tracks[cup].before, tracks[cup].landed) = (tracks[cup].landed, landed)
     sum = arrays.filled_by(k => sum[k] + landed[k])
-    gain = u32(total - part)
-    for k in 0..lane_count {
-      leeway[k] = max(leeway[k], (Int(landed[k]) - before[k]) * gain)
-    }
   }
 
   delivered = arrays.map(sum, count => u32(count))
-  (@delivered, @leeway) = (delivered, leeway)
-  for cup, part in parts {
-    landed = @landed[cup]
-    var high = @highs[cup], low = @lows[cup]
+  delivered_before = replace(edit @delivered, delivered)
+  total = @proportions.total
+  for cup, part in @proportions.parts[..tracks.size] {
+    Track { landed, before, .. } = tracks[cup]
+    var high = tracks[cup].high, low = tracks[cup].low
     for k in 0..lane_count {
-      surplus = Int(landed[k]) * total - Int(delivered[k]) * part
-      (high[k], low[k]) = (max(high[k], surplus), min(low[k], surplus))
+      highest = surplus(landed[k], Int(delivered_before[k]) - before[k], part, total)
+      lowest = surplus(before[k], Int(delivered[k]) - landed[k], part, total)
+      (high[k], low[k]) = (max(high[k], highest), min(low[k], lowest))
     }
 
-    (@highs[cup], @lows[cup]) = (high, low)
+    (tracks[cup].high, tracks[cup].low) = (high, low)
   }
 }
 
+inline fn surplus(own: Int, others: Int, part: Int, total: Int) -> Int {
+  own * (total - part) - others * part
+}
+
 // Joins the stretches of these lanes, each of which takes up where the one before it ended.
-pub fn Gauge.stretch(self, first_lane: Int, end_lane: Int) -> Stretch {
-  swings = List.filled_by(@landed.size, cup => {
-    var swing = Swing { landed: 0, high: 0, low: 0 }, delivered = 0
+pub inline fn Gauge.stretch(self, first_lane: Int, end_lane: Int) -> Stretch {
+  total = @proportions.total
+  swings = List.filled_by(@tracks.size, cup => {
+    (track, part) = (@tracks[cup], @proportions.parts[cup])
+    var swing = Swing { landed: 0, high: 0, low: 0 }, start = 0
     for k in first_lane..end_lane {
-      start = swing.landed * @proportions.total - delivered * @proportions.parts[cup]
-      swing.high = max(swing.high, start + @highs[cup][k])
-      swing.low = min(swing.low, start + @lows[cup][k])
-      swing.landed += @landed[cup][k]
-      delivered += @delivered[k]
+      swing.high = max(swing.high, start + track.high[k])
+      swing.low = min(swing.low, start + track.low[k])
+      swing.landed += track.landed[k]
+      start += Int(track.landed[k]) * total - Int(@delivered[k]) * part
     }
 
     swing
   })
 
-  leeway = @leeway[first_lane..end_lane].max() else panic("a stretch has at least one lane")
-  Stretch { swings, delivered: @delivered[first_lane..end_lane].sum(n => Int(n)), leeway }
+  Stretch { swings, delivered: @delivered[first_lane..end_lane].sum(count => Int(count)) }
 }
 
 // What the cups hold at some point in a run.
 pub data Position { cups: List<Int>, delivered: Int }
 
-// Returns the furthest stray at any of the stretch's checks, if it starts here.
-pub fn Position.furthest_in(self, stretch: Stretch, proportions: Proportions) -> Int {
-  var furthest = 0
+// Returns a stray that no cup passes in the stretch, if it starts here.
+pub fn Position.ceiling_in(self, stretch: Stretch, proportions: Proportions) -> Int {
+  var ceiling = 0
   for cup, swing in stretch.swings {
     start = @cups[cup] * proportions.total - @delivered * proportions.parts[cup]
-    furthest = max(furthest, max(start + swing.high, -(start + swing.low)))
+    ceiling = max(ceiling, max(start + swing.high, -(start + swing.low)))
   }
 
-  furthest
+  ceiling
 }
 
-pub fn Position.advance(edit self, stretch: Stretch) {
-  for cup, swing in stretch.swings { @cups[cup] += swing.landed }
+// Goes to the end of the stretch, and returns the stray there.
+pub fn Position.advance(edit self, stretch: Stretch, proportions: Proportions) -> Int {
   @delivered += stretch.delivered
+  var stray = 0
+  for cup, swing in stretch.swings {
+    @cups[cup] += swing.landed
+    stray = max(stray, (@cups[cup] * proportions.total - @delivered * proportions.parts[cup]).abs())
+  }
+
+  stray
 }

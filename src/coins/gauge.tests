@@ -14,7 +14,7 @@ fn plain_stray(position: Position, proportions: Proportions) -> Int {
   furthest
 }
 
-test "it's exact at the checks, and its leeway covers the marbles in between" (
+test "no cup passes the ceiling, which is at most a block away" (
   parts: SmallParts,
   held: [u8; 8],
   blocks: Blocks,
@@ -32,7 +32,7 @@ test "it's exact at the checks, and its leeway covers the marbles in between" (
   (first_lane, end_lane) = each((0, 8), (0, 1), (5, 6))
   cups = held[..parts.size].map(count => Int(count))
   var start = Position { cups, delivered: cups.sum() }, plain = copy start
-  var at_checks = plain_stray(plain, proportions), ever = at_checks
+  var ever = plain_stray(plain, proportions)
   for k in first_lane..end_lane {
     for block in blocks {
       for landing in block[k] {
@@ -40,14 +40,11 @@ test "it's exact at the checks, and its leeway covers the marbles in between" (
         plain.delivered += 1
         ever = max(ever, plain_stray(plain, proportions))
       }
-
-      at_checks = max(at_checks, plain_stray(plain, proportions))
     }
   }
 
   stretch = gauge.stretch(first_lane, end_lane)
-  expect start.furthest_in(stretch, proportions) == at_checks
-  expect ever <= at_checks + stretch.leeway
-  start.advance(stretch)
+  expect ever <= start.ceiling_in(stretch, proportions) <= ever + 2 * proportions.total
+  expect start.advance(stretch, proportions) == plain_stray(plain, proportions)
   expect start == plain
 }
