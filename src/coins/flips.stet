@@ -6,7 +6,8 @@
 import arrays
 import cpu/simd512
 
-pub const lane_count = 8
+pub const lane_order = 3
+pub const lane_count = 1 << lane_order
 
 // A number for each lane.
 pub type Row = [u64; lane_count]

@@ -1,4 +1,5 @@
 // Rolls launches in order, with a meter on every marble.
+import hint
 import ./flips { Flips }
 import ../stray { Meter, Reading }
 import ./gauge { Position }
@@ -16,27 +17,34 @@ pub fn Roller.new(outlets: Outlets, flips: Flips, position: Position, known: [Re
 
 // Returns how many of the launches landed.
 pub inline fn Roller.roll(edit self, launches: Int, on_outlet: fn(Int)) -> Int {
-  var landings = [u16(0); batch_size], left = launches, delivered = 0
+  var landings = [u16(0); batch_size], flips = @flips, left = launches, delivered = 0
+  outlets = @outlets
+  cup_count = @cups.size
   while left > 0 {
     var landed = 0
     for _ in 0..min(left, batch_size) {
-      outlet = @outlets.find(@flips.next())
+      outlet = outlets.find(flips.next())
       on_outlet(outlet)
-      cup = @outlets.cup_of(outlet)
+      cup = outlets.cup_of(outlet)
       landings[landed] = cup
-      landed += Int(cup < @cups.size)
+      landed += Int(cup < cup_count)
     }
 
-    for cup in landings[..landed] {
-      @cups[cup] += 1
-      @meter.record(cup, @cups)
-    }
-
+    @land(landings[..landed])
     delivered += landed
     left -= batch_size
   }
 
+  @flips = flips
   delivered
+}
+
+fn Roller.land(edit self, landings: [u16]) {
+  hint.no_inline()
+  for cup in landings {
+    @cups[cup] += 1
+    @meter.record(cup, @cups)
+  }
 }
 
 pub fn Roller.readings(edit self) -> List<Reading> { @meter.finish(@cups) }

@@ -7,17 +7,17 @@
 import ../outcome { Marbles }
 import ../stray { Reading, blank_readings }
 import ./chunk { Chunk, ChunkOrder, max_chunk_order }
-import ./flips { Flips, lane_count, min_order }
+import ./flips { Flips, lane_count, lane_order, min_order }
 import ./gauge { Position, Stretch }
 import ./suspects { Suspect, append, settle }
 import ./tally { Tally }
 
 // These change the time and the memory that a survey takes, and never its answer.
-pub data Pace {
-  chunks_per_wave: Int = 32,
-  max_order: Int = max_chunk_order,
-  max_suspects: Int = 64,
-}
+pub data Pace { max_chunks_per_wave: Int = 128, max_suspects: Int = 128 }
+
+// A wave ends with idle cores, so it should be long, but its slots shouldn't take much memory.
+const buckets_per_wave = 1 << 17
+const min_chunks_per_wave = 16
 
 // Each of a wave's chunks goes to a slot. It adds up the buckets of all that it has had.
 type Slot { stretch: Stretch, buckets: List<u32> }
@@ -39,14 +39,21 @@ pub fn run(tally: Tally, marbles: Marbles, seed: u64, pace: Pace = Pace {}) -> S
     readings: blank_readings(marbles),
   }
 
-  var slots = List<Slot>(), suspects = List<Suspect<Chunk>>()
+  var slots = List<Slot>(), suspects = List<Suspect>()
   while marbles - survey.position.delivered >= lane_count << min_order {
     chunks = survey.plan_wave(tally, marbles, pace)
     slots.grow_to(chunks.size, Slot.empty(tally.bucket_outlets.size))
     slots[..chunks.size].parallel_each((at, edit slot) => slot.fill(tally, chunks[at]))
     for at, chunk in chunks {
       stretch = slots[at].stretch
-      found = append(chunk, stretch, design.proportions, edit survey.position, edit survey.readings)
+      found = append(
+        chunk.start,
+        chunk.order + lane_order,
+        stretch,
+        design.proportions,
+        edit survey.position,
+        edit survey.readings,
+      )
       if found is some(suspect) { suspects.push(suspect) }
     }
 
@@ -70,19 +77,16 @@ pub fn run(tally: Tally, marbles: Marbles, seed: u64, pace: Pace = Pace {}) -> S
 // since the readings are close together at first, and each has a suspect or two.
 fn Survey.plan_wave(edit self, tally: Tally, marbles: Marbles, pace: Pace) -> List<Chunk> {
   left = marbles - @position.delivered
-  wanted = min(@position.delivered / 16, left / 8) / lane_count
-  order = ChunkOrder((wanted.bit_width() - 1).clamp(min_order, pace.max_order))
-  block_order =
-    ChunkOrder(min(order, (tally.outlets.design.exits.size.bit_width() + 1).clamp(min_order, 13)))
-  count = min(left / (lane_count << order), pace.chunks_per_wave)
+  wanted = min(@position.delivered / 4, left / 8) / lane_count
+  order = ChunkOrder((wanted.bit_width() - 1).clamp(min_order, max_chunk_order))
+  room = max(buckets_per_wave / tally.bucket_outlets.size, min_chunks_per_wave)
+  count = min(left / (lane_count << order), min(room, pace.max_chunks_per_wave))
 
   var chunks = List<Chunk>()
   while chunks.size < count {
-    starts = @flips.spread(order + 3)
+    starts = @flips.spread(order + lane_order)
     taken = min(count - chunks.size, lane_count - 1)
-    for k in 0..taken {
-      chunks.push(Chunk { start: starts.lane(k), order, block_order })
-    }
+    for k in 0..taken { chunks.push(tally.chunk(starts.lane(k), order)) }
 
     @flips = starts.lane(taken)
   }

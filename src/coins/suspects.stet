@@ -2,27 +2,27 @@
 import parallel
 import ../proportions { Proportions }
 import ../stray { Reading, next_reading, note }
-import ./chunk { Chunk }
-import ./flips { Flips, lane_count }
+import ./flips { Flips, lane_count, lane_order }
 import ./gauge { Position, Stretch }
 import ./roller { Roller }
 import ./tally { Tally }
 
-// Launches that may change a reading. They're a chunk, or one of its lanes.
-pub type Suspect<T> { launches: T, start: Position, ceiling: Int }
+// These 2^order launches may change a reading. They're a chunk, or one of a suspect's lanes.
+pub type Suspect { flips: Flips, order: Int, start: Position, ceiling: Int }
 
 // Puts the stretch on the end of the run. Returns its launches if they're under suspicion.
-pub fn append<T: Plain>(
-  launches: T,
+pub fn append(
+  flips: Flips,
+  order: Int,
   stretch: Stretch,
   proportions: Proportions,
   edit position: Position,
   edit readings: [Reading],
-) -> Suspect<T>? {
+) -> Suspect? {
   ceiling = position.ceiling_in(stretch, proportions)
-  var suspect: Suspect<T>? = none
+  var suspect: Suspect? = none
   if would_matter(ceiling, position, readings) {
-    suspect = Suspect { launches, start: position, ceiling }
+    suspect = Suspect { flips, order, start: position, ceiling }
   }
 
   stray = position.advance(stretch, proportions)
@@ -35,21 +35,18 @@ fn would_matter(stray: Int, position: Position, readings: [Reading]) -> Bool {
   next_reading(readings, position.delivered) is some(next) and stray > next.furthest
 }
 
-pub fn Suspect.is_cleared<T>(self, readings: [Reading]) -> Bool {
+pub fn Suspect.is_cleared(self, readings: [Reading]) -> Bool {
   not would_matter(@ceiling, @start, readings)
 }
 
 // Brings the readings up to date with all that happened in these chunks, which are in order.
-pub fn settle(suspects: [Suspect<Chunk>], tally: Tally, edit readings: [Reading]) {
+pub fn settle(suspects: [Suspect], tally: Tally, edit readings: [Reading]) {
   rivals =
     suspects.chunks_by(suspect => next_reading(readings, suspect.start.delivered)?.delivered).list()
   known = copy readings
   all_found = parallel.map(rivals.reversed(), group => {
     var found = copy known
-    examine_likeliest_first(group, edit found, (suspect, edit so_far) => {
-      examine_chunk(suspect, tally, edit so_far)
-    })
-
+    examine_all(group, tally, edit found)
     found
   })
 
@@ -61,33 +58,32 @@ pub fn settle(suspects: [Suspect<Chunk>], tally: Tally, edit readings: [Reading]
 }
 
 // What's found in the one with the highest ceiling often clears the rest.
-fn examine_likeliest_first<T>(
-  suspects: [Suspect<T>],
-  edit readings: List<Reading>,
-  examine: fn(Suspect<T>, edit List<Reading>),
-) {
+fn examine_all(suspects: [Suspect], tally: Tally, edit readings: List<Reading>) {
   for at in List.filled_by(suspects.size, at => at).sorted_by(at => -suspects[at].ceiling) {
-    if not suspects[at].is_cleared(readings) { examine(suspects[at], edit readings) }
+    suspect = suspects[at]
+    if suspect.is_cleared(readings) { continue }
+    if tally.is_worth_a_chunk(suspect.order - lane_order) {
+      examine_all(suspect.lanes(tally, edit readings), tally, edit readings)
+    } else {
+      var roller = Roller(tally.outlets, suspect.flips, suspect.start, readings)
+      _ = roller.roll(1 << suspect.order, _ => {})
+      readings = roller.readings()
+    }
   }
 }
 
-// Tallies the chunk again, to find the lanes that are under suspicion, and rolls those.
-fn examine_chunk(suspect: Suspect<Chunk>, tally: Tally, edit readings: List<Reading>) {
-  chunk = suspect.launches
+// Tallies the launches as a chunk, and returns the lanes that are under suspicion.
+fn Suspect.lanes(self, tally: Tally, edit readings: [Reading]) -> List<Suspect> {
+  chunk = tally.chunk(@flips, @order - lane_order)
   proportions = tally.outlets.design.proportions
   (gauge, _) = tally.count(chunk)
   lanes = chunk.lanes()
-  var position = copy suspect.start, in_lanes = List<Suspect<Flips>>()
+  var position = copy @start, suspects = List<Suspect>()
   for k in 0..lane_count {
     stretch = gauge.stretch(k, k + 1)
-    if append(lanes.lane(k), stretch, proportions, edit position, edit readings) is some(lane) {
-      in_lanes.push(lane)
-    }
+    found = append(lanes.lane(k), chunk.order, stretch, proportions, edit position, edit readings)
+    if found is some(suspect) { suspects.push(suspect) }
   }
 
-  examine_likeliest_first(in_lanes, edit readings, (lane, edit so_far) => {
-    var roller = Roller(tally.outlets, lane.launches, lane.start, so_far)
-    _ = roller.roll(chunk.steps(), _ => {})
-    so_far = roller.readings()
-  })
+  suspects
 }

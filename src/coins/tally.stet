@@ -1,8 +1,8 @@
 // Counts where a chunk of launches go, in all its lanes at once.
 import hint
 import cpu/simd512
-import ./chunk { Chunk, Counts }
-import ./flips { lane_count }
+import ./chunk { Chunk, ChunkOrder, Counts }
+import ./flips { Flips, lane_count, lane_order, min_order }
 import ./gauge { Gauge, Sums }
 import ./outlets { Outlets }
 import ./paths { Paths }
@@ -44,6 +44,20 @@ fn Tally.with_method(outlets: Outlets, take method: Method) -> Tally {
 
   Tally { outlets, method, bucket_outlets, by_cup }
 }
+
+// A check takes time for each bucket, but long blocks give loose ceilings, and so more suspects.
+// Short chunks get shorter blocks, since they're used where most launches are under suspicion.
+pub fn Tally.chunk(self, start: Flips, order: ChunkOrder) -> Chunk {
+  block_order = max(order - lane_order, @shortest_block())
+  Chunk { start, order, block_order: min(block_order, min(order, @longest_block())) }
+}
+
+fn Tally.longest_block(self) -> Int { (@bucket_outlets.size.bit_width() + 2).clamp(9, 13) }
+
+fn Tally.shortest_block(self) -> Int { max(@longest_block() - lane_order, min_order) }
+
+// Below this order, it's quicker to roll the launches.
+pub fn Tally.is_worth_a_chunk(self, order: Int) -> Bool { order >= @shortest_block() }
 
 // Returns the gauge, and how many launches each lane put in each bucket.
 pub simd fn Tally.count(self, chunk: Chunk) -> (Gauge, List<Counts>) {
