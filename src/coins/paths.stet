@@ -2,39 +2,47 @@
 //
 // A launch's path is its eight turns as a number in base four, with the top junction's first. A
 // design gives out each level's outlets before its junctions, so the higher a path, the deeper its
-// outlet. Paths share a bucket if they agree as far as that outlet's level, or the fifth if that's
-// deeper. So the bucket is a shift of the path less an offset, and both depend only on the level.
-// Each deeper level's line is steeper, and so the right one is the highest.
+// outlet. Paths share a bucket if they agree as far as their outlet. So the bucket is a shift of
+// the path less an offset, and both depend only on the outlet's level. That's a straight line for
+// each level, each steeper than the last, and the right one for a path is the highest.
 import hint
 import ../design { Design }
 import ./chunk { Chunk, Counts }
 import ./flips { Lanes, lane_count }
 import ./outlets { Outlets }
 
-const first_level = 5
-const last_level = 8
+const max_levels = 8
+
+// Only these levels have lines. An outlet on another takes several buckets, on the next line down.
+const lines = [3, 5, 6, 7, max_levels]
 
 // A row of packed flips has this many launches for each lane.
 const steps_per_row = 4
 const row_size = steps_per_row * lane_count
 const rows_ahead = 4
 
-// There's an offset for each level from the first to the last.
-pub type Paths { offsets: [u16; last_level - first_level + 1] }
+// The rule says that no line ends above the last one.
+pub type Paths { offsets: [u16; 5] }
+  where Int(offsets[4]) <= 65_536 - 64
+    and Int(offsets[4]) - offsets[1] <= 65_536 - 1024
+    and Int(offsets[4]) - offsets[2] <= 65_536 - 4096
+    and Int(offsets[4]) - offsets[3] <= 65_536 - 16_384
 
 // Returns none if the design is too deep.
 pub fn Paths.of(design: Design) -> Paths? {
-  if design.levels() > last_level { return none }
-  var offsets = [u16(0); last_level - first_level + 1]
-  for line in 1..offsets.size {
-    // This many of the level's paths have ended further up, and need a quarter as many buckets.
-    paths = 1 << (2 * (first_level + line))
-    ended = paths - design.exits.count(exit => exit.share * paths == design.round)
-    offsets[line] = u16(offsets[line - 1] + ended - ended / 4)
+  if design.levels() > max_levels { return none }
+  var offsets = [u16(0); 5]
+  for line in 1..lines.size {
+    // The paths that have ended by the line before would take more buckets on this one.
+    paths = 4.pow(lines[line - 1])
+    ended = paths - design.exits.count(exit => 4 * exit.share * paths == design.round) / 4
+    offsets[line] = u16(offsets[line - 1] + ended * 4.pow(lines[line] - lines[line - 1]) - ended)
   }
 
   Paths { offsets }
 }
+
+fn Paths.bucket_count(self) -> Int { 65_536 - Int(@offsets[4]) }
 
 // Turns flips into a path, or a path into flips.
 inline fn reverse_turns(turns: u16) -> u16 {
@@ -45,17 +53,19 @@ inline fn reverse_turns(turns: u16) -> u16 {
 
 // A line that would be negative isn't the highest, so it can stop at 0.
 inline fn Paths.bucket(self, path: u16) -> u16 {
-  fifth = path >> 6
-  sixth = (path >> 4).saturating_sub(@offsets[1])
-  seventh = (path >> 2).saturating_sub(@offsets[2])
-  eighth = path.saturating_sub(@offsets[3])
-  max(max(fifth, sixth), max(seventh, eighth))
+  claim result < @bucket_count()
+
+  above = max(path >> 10, (path >> 6).saturating_sub(@offsets[1]))
+  sixth = (path >> 4).saturating_sub(@offsets[2])
+  seventh = (path >> 2).saturating_sub(@offsets[3])
+  eighth = path.saturating_sub(@offsets[4])
+  max(max(above, sixth), max(seventh, eighth))
 }
 
 pub fn Paths.bucket_outlets(self, outlets: Outlets) -> List<u16> {
   var found = List<u16>()
   for line, offset in @offsets {
-    shift = 2 * (last_level - first_level - line)
+    shift = 2 * (max_levels - lines[line])
     while u16.of((found.size + offset) << shift) is some(path) {
       // The line has ended if its next bucket would be split by a steeper one.
       if @bucket(path | ((u16(1) << shift) - 1)) != found.size { break }
@@ -66,43 +76,52 @@ pub fn Paths.bucket_outlets(self, outlets: Outlets) -> List<u16> {
   found
 }
 
+// The invariants prove that no count is out of range or overflows, which leaves no guard to run.
 pub inline fn Paths.count(self, chunk: Chunk, after_block: fn([Counts])) -> List<Counts> {
-  var lanes = chunk.lanes(), counts = List.filled(65_536 - Int(@offsets[3]), [u16(0); lane_count])
+  var lanes = chunk.lanes(), counts = List.filled(@bucket_count(), [u16(0); lane_count])
 
   // Buckets are worked out a few rows ahead, so that the vector units are busy while others count.
-  var ahead = [[u16(0); row_size]; rows_ahead]
-  for edit buckets in ahead { buckets = @next_buckets(edit lanes) }
-  for row in 0..chunk.steps() / steps_per_row {
+  var ahead = [u16(0); rows_ahead * row_size]
+  for row in 0..chunk.steps() / steps_per_row + rows_ahead {
+    invariant every at in 0..ahead.size { ahead[at] < counts.size }
     invariant every bucket in 0..counts.size {
       every lane in 0..lane_count { counts[bucket][lane] <= steps_per_row * row }
     }
 
-    for at in 0..row_size {
-      invariant every bucket in 0..counts.size {
-        every lane in 0..lane_count {
-          counts[bucket][lane] <= steps_per_row * row + (at + 7 - lane) / 8
+    first = row % rows_ahead * row_size
+    if row >= rows_ahead {
+      for at in 0..row_size {
+        invariant every bucket in 0..counts.size {
+          every lane in 0..lane_count {
+            counts[bucket][lane] <= steps_per_row * row + (at + 7 - lane) / 8
+          }
         }
+
+        (step, k) = (at / lane_count, at % lane_count)
+        counts[ahead[first + steps_per_row * k + step]][k] += 1
       }
 
-      (step, k) = (at / lane_count, at % lane_count)
-      counts[ahead[row % rows_ahead][steps_per_row * k + step]][k] += 1
+      if chunk.ends_block(steps_per_row * (row - rows_ahead + 1)) {
+        hint.cold_path()
+        after_block(counts)
+      }
     }
 
-    ahead[row % rows_ahead] = @next_buckets(edit lanes)
-    if chunk.ends_block(steps_per_row * (row + 1)) {
-      hint.cold_path()
-      after_block(counts)
+    flips = next_flips(edit lanes)
+    for at in 0..row_size {
+      invariant every other in 0..ahead.size { ahead[other] < counts.size }
+
+      ahead[first + at] = @bucket(reverse_turns(flips[at]))
     }
   }
 
   counts
 }
 
-// Each lane's four come together.
-inline fn Paths.next_buckets(self, edit lanes: Lanes) -> [u16; row_size] {
+// Each lane's four launches come together.
+inline fn next_flips(edit lanes: Lanes) -> [u16; row_size] {
   packed = lanes.next_packed(16)
-  var flips = [u16(0); row_size], buckets = [u16(0); row_size]
+  var flips = [u16(0); row_size]
   for at in 0..row_size { flips[at] = u16.wrap(packed[at / 4] >> (16 * (at % 4))) *% 9 }
-  for at in 0..row_size { buckets[at] = @bucket(reverse_turns(flips[at])) }
-  buckets
+  flips
 }
