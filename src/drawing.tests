@@ -1,3 +1,4 @@
+import unicode
 import ./proportions { Proportions }
 import ./samples { Parts }
 
@@ -41,4 +42,37 @@ test "the picture alone gives each cup its part" (parts: Parts) {
 
   expect picture.count("○") == design.junction_count()
   for cup, part in asked.parts { expect (dealt.get("cup {cup_name(cup)}") else 0) == part }
+}
+
+// The plain version has the library line up the columns.
+fn plain_draw(design: Design) -> Text {
+  var rows = List<List<Text>>()
+  add_rows(design, 0, "top ─", "     ", edit rows)
+  unicode.format_table(rows, [:left, :right])
+}
+
+// The junction's first line begins with `lead`, and its other lines with `margin`.
+fn add_rows(design: Design, junction: Int, lead: Str, margin: Str, edit rows: List<List<Text>>) {
+  for turn, exit in design.exits[4 * junction..4 * junction + 4] {
+    branch = match turn {
+      0 => "{lead}─○─┬"
+      3 => "{margin}   └"
+      else => "{margin}   ├"
+    }
+
+    share = "{exit.share}/{design.round}"
+    match exit.route {
+      :cup(cup) => rows.push(["{branch}── cup {cup_name(cup)}", share])
+      :top => rows.push(["{branch}── back to top", share])
+      :junction(next) => {
+        rail = if turn == 3 { " " } else { "│" }
+        add_rows(design, next, branch, "{margin}   {rail}", edit rows)
+      }
+    }
+  }
+}
+
+test "it agrees with the plain version" (parts: Parts) {
+  design = Design(Proportions(parts + [1]))
+  expect draw(design) == plain_draw(design)
 }
