@@ -60,7 +60,7 @@ test "it agrees with the plain version" (parts: Parts, extra: u8, seed: u64) {
 }
 
 // At this pace, a short run has several waves, and settles its suspects along the way.
-const hurried = Pace { max_chunks_per_wave: 3, max_suspects: 2 }
+const hurried = Pace { min_order: 8, max_chunks_per_wave: 3, max_suspects: 2 }
 
 test "a run of several waves agrees with the plain version" (parts: Parts, extra: u8, seed: u64) {
   design = Design(Proportions(parts + [1]))

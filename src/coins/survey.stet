@@ -7,16 +7,20 @@
 import ../outcome { Marbles }
 import ../stray { Reading, blank_readings }
 import ./chunk { Chunk, ChunkOrder, max_chunk_order }
-import ./flips { Flips, lane_count, lane_order, min_order }
+import ./flips { Flips, lane_count, lane_order }
 import ./gauge { Position, Stretch }
 import ./suspects { Suspect, append, settle }
 import ./tally { Tally }
 
 // These change the time and the memory that a survey takes, and never its answer.
-pub data Pace { max_chunks_per_wave: Int = 128, max_suspects: Int = 128 }
+pub data Pace {
+  min_order: ChunkOrder = 10,
+  max_chunks_per_wave: Int = 128,
+  max_suspects: Int = 128,
+}
 
 // A wave ends with idle cores, so it should be long, but its slots shouldn't take much memory.
-const buckets_per_wave = 1 << 17
+const buckets_per_wave = 1 << 16
 const min_chunks_per_wave = 16
 
 // Each of a wave's chunks goes to a slot. It adds up the buckets of all that it has had.
@@ -40,7 +44,7 @@ pub fn run(tally: Tally, marbles: Marbles, seed: u64, pace: Pace = Pace {}) -> S
   }
 
   var slots = List<Slot>(), suspects = List<Suspect>()
-  while marbles - survey.position.delivered >= lane_count << min_order {
+  while marbles - survey.position.delivered >= lane_count << pace.min_order {
     chunks = survey.plan_wave(tally, marbles, pace)
     slots.grow_to(chunks.size, Slot.empty(tally.bucket_outlets.size))
     slots[..chunks.size].parallel_each((at, edit slot) => slot.fill(tally, chunks[at]))
@@ -78,7 +82,7 @@ pub fn run(tally: Tally, marbles: Marbles, seed: u64, pace: Pace = Pace {}) -> S
 fn Survey.plan_wave(edit self, tally: Tally, marbles: Marbles, pace: Pace) -> List<Chunk> {
   left = marbles - @position.delivered
   wanted = min(@position.delivered / 4, left / 8) / lane_count
-  order = ChunkOrder((wanted.bit_width() - 1).clamp(min_order, max_chunk_order))
+  order = ChunkOrder((wanted.bit_width() - 1).clamp(pace.min_order, max_chunk_order))
   room = max(buckets_per_wave / tally.bucket_outlets.size, min_chunks_per_wave)
   count = min(left / (lane_count << order), min(room, pace.max_chunks_per_wave))
 
