@@ -14,6 +14,7 @@ const max_levels = 8
 
 // A group is this many planes of one kind, from launches that follow each other.
 const group_size = 4
+const group_steps = 64 * group_size
 type Group = [Row; group_size]
 type Word = Int where 0 <= it < group_size
 
@@ -53,7 +54,11 @@ pub inline fn Planes.count(self, chunk: Chunk, after_block: fn([Counts])) -> Lis
   var lanes = chunk.lanes(), counts = List.filled(@into_buckets.size, [u16(0); lane_count])
   var turns = [[[u64(0); lane_count]; group_size]; 4 * max_levels]
   var arrivals = [[[u64.max_value(); lane_count]; group_size]; max_junctions]
-  for done in 0..chunk.steps() / (64 * group_size) {
+  for done in 0..chunk.steps() / group_steps {
+    invariant every bucket in 0..counts.size {
+      every lane in 0..lane_count { counts[bucket][lane] <= group_steps * done }
+    }
+
     for word in 0..group_size {
       match @levels {
         1..=2 => next_turns<4, 2>(edit lanes, word, edit turns)
@@ -64,35 +69,48 @@ pub inline fn Planes.count(self, chunk: Chunk, after_block: fn([Counts])) -> Lis
     }
 
     for before, way in @into_junctions {
-      arrivals[before + 1] = both(arrivals[way.junction], turns[way.turn])
+      for word in 0..group_size {
+        arrivals[before + 1][word] = both(arrivals[way.junction][word], turns[way.turn][word])
+      }
     }
 
     for bucket, way in @into_buckets {
-      add_launches(both(arrivals[way.junction], turns[way.turn]), edit counts[bucket])
+      invariant every other in 0..counts.size {
+        every lane in 0..lane_count {
+          counts[other][lane] <= group_steps * (done + Int(other < bucket))
+        }
+      }
+
+      counts[bucket] = plus_both(counts[bucket], arrivals[way.junction], turns[way.turn])
     }
 
-    if chunk.ends_block(64 * group_size * (done + 1)) { after_block(counts) }
+    if chunk.ends_block(group_steps * (done + 1)) { after_block(counts) }
   }
 
   counts
 }
 
-inline fn both(a: Group, b: Group) -> Group {
-  var group = [[u64(0); lane_count]; group_size]
-  for word in 0..group_size {
-    for k in 0..lane_count { group[word][k] = a[word][k] & b[word][k] }
-  }
-
-  group
+inline fn both(a: Row, b: Row) -> Row {
+  var row = a
+  for k in 0..lane_count { row[k] &= b[k] }
+  row
 }
 
-inline fn add_launches(group: Group, edit counts: Counts) {
-  var found = [u64(0); lane_count]
-  for word in 0..group_size {
-    for k in 0..lane_count { found[k] += u64(group[word][k].count_ones()) }
+// Adds the number of launches that are in both groups.
+inline fn plus_both(counts: Counts, a: Group, b: Group) -> Counts {
+  require every k in 0..lane_count { counts[k] <= 65_535 - group_steps }
+  claim every k in 0..lane_count { result[k] <= Int(counts[k]) + group_steps }
+
+  var sum = counts
+  for k in 0..lane_count {
+    invariant every lane in 0..lane_count { sum[lane] <= Int(counts[lane]) + group_steps }
+
+    front = (a[0][k] & b[0][k]).count_ones() + (a[1][k] & b[1][k]).count_ones()
+    back = (a[2][k] & b[2][k]).count_ones() + (a[3][k] & b[3][k]).count_ones()
+    sum[k] = counts[k] + u16(front + back)
   }
 
-  for k in 0..lane_count { counts[k] += u16(found[k]) }
+  sum
 }
 
 // Takes 64 launches from each lane, and makes a plane of those that would make each turn. That
