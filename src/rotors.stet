@@ -76,15 +76,15 @@ pub proof fn is_exact_at_multiples(asked: Proportions, marbles: Marbles, multipl
 
 pub fn run(design: Design, marbles: Marbles) -> Outcome {
   // Every marble ends in exactly one cup.
-  tested claim result.cups.sum() == marbles
+  claim result.cups.sum() == marbles
   claim terminates
 
   // The cups are exact at each multiple of the total, and close in between.
-  tested claim is_fair(result.cups, design.proportions)
+  claim is_fair(result.cups, design.proportions)
 
   // No junction's exits differ in use by more than one.
-  tested claim result.exit_uses.size == design.exits.size
-  tested claim every a in 0..result.exit_uses.size {
+  claim result.exit_uses.size == design.exits.size
+  claim every a in 0..result.exit_uses.size {
     every b in 0..result.exit_uses.size {
       if a / 4 == b / 4 { result.exit_uses[a] - result.exit_uses[b] <= 1 }
     }
@@ -98,7 +98,9 @@ pub fn run(design: Design, marbles: Marbles) -> Outcome {
 
   var machine = Machine(design)
   var meter = Meter(design.proportions, marbles)
-  for _ in 0..in_last_round {
+  for delivered in 0..in_last_round {
+    invariant machine.cups.sum() == delivered
+
     cup = machine.deliver()
     meter.record(cup, machine.cups)
   }
@@ -108,6 +110,7 @@ pub fn run(design: Design, marbles: Marbles) -> Outcome {
     machine.cups[cup] + earlier_rounds * design.proportions.parts[cup]
   })
 
+  proof whole_rounds_keep_it_fair(machine.cups, cups, design.proportions, earlier_rounds)
   exit_uses = List.filled_by(design.exits.size, at => {
     machine.exit_uses[at] + earlier_rounds * design.exits[at].share
   })
