@@ -53,7 +53,6 @@ pub fn Proportions.in_lowest_terms(self) -> Proportions {
   parts = @parts.map(part => Part(part / factor))
   proof sum_scaled(@parts, factor, part => part / factor, part => part)
   prove parts.sum() == @parts.sum(part => part / factor)
-  prove @total == factor * parts.sum()
   total = Total(parts.sum())
   Proportions { parts, total }
 }

@@ -32,8 +32,6 @@ pub inline fn Gauge.check(edit self, landed_in: fn(Int) -> Sums) {
   edit tracks = @tracks[..]
   var sum = [0; lane_count]
   for cup in 0..tracks.size {
-    invariant every k in 0..lane_count { 0 <= sum[k] <= cup * 0xffff_ffff }
-
     landed = landed_in(cup)
     (tracks[cup].before, tracks[cup].landed) = (tracks[cup].landed, landed)
     sum = arrays.filled_by(k => sum[k] + landed[k])

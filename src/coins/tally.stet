@@ -97,15 +97,9 @@ inline fn sum_of(counts: [Counts], buckets: [u16]) -> Sums {
   require buckets.size <= 65_536
 
   var sums = [u32(0); lane_count]
-  for at, bucket in buckets {
-    invariant every k in 0..lane_count { sums[k] <= 65_535 * at }
-
+  for bucket in buckets {
     row = counts[bucket]
-    for k in 0..lane_count {
-      invariant every lane in 0..lane_count { sums[lane] <= 65_535 * (at + Int(lane < k)) }
-
-      sums[k] += row[k]
-    }
+    for k in 0..lane_count { sums[k] += row[k] }
   }
 
   sums

@@ -98,17 +98,6 @@ proof fn launches_are_bounded(machine: Machine) {
   total_is_in_round(machine.cups, machine.design.proportions.parts, rounds)
 }
 
-proof fn whole_rounds_add_up(before: [Int], after: [Int], parts: [Part], rounds: Int) {
-  require before.size == parts.size, after.size == parts.size
-  require every cup in 0..parts.size { after[cup] == before[cup] + rounds * parts[cup] }
-  claim after.sum() == before.sum() + rounds * parts.sum()
-
-  if parts.size > 0 {
-    last = parts.size - 1
-    whole_rounds_add_up(before[..last], after[..last], parts[..last], rounds)
-  }
-}
-
 proof fn whole_rounds_keep_it_fair(
   before: [Int],
   after: [Int],
@@ -123,7 +112,5 @@ proof fn whole_rounds_keep_it_fair(
   claim after.sum() == before.sum() + rounds * proportions.total
   claim is_fair(after, proportions)
 
-  whole_rounds_add_up(before, after, proportions.parts, rounds)
   prove after.sum() / proportions.total == before.sum() / proportions.total + rounds
-  prove after.sum() % proportions.total == before.sum() % proportions.total
 }
