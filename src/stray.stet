@@ -3,7 +3,6 @@
 // Looking at the cups now and then would flatter the rotors, which are exact at regular intervals.
 // So every marble counts. A cup's surplus only peaks as a marble lands in it, and its shortfall
 // just before, so between readings the meter needs to look at that one cup.
-import hint
 import ./proportions { Proportions }
 
 pub const reading_count = 61
@@ -65,8 +64,6 @@ pub fn Meter.finish(edit self, cups: [Int]) -> List<Reading> {
 }
 
 fn Meter.take_readings(edit self, cups: [Int]) {
-  hint.no_inline()
-
   // A cup that's still waiting for its next marble may be further behind than any has been.
   for cup, part in @proportions.parts {
     @furthest = max(@furthest, @delivered * part - cups[cup] * @proportions.total)

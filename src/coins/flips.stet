@@ -3,7 +3,6 @@
 // The generator, xoshiro256**, is written out here because the library's can't skip ahead. Its
 // step is linear in the bits of its state. So the state after n steps is an exclusive or of some of
 // the next 256 states, and the remainder of x^n by the step's polynomial says which.
-import arrays
 import cpu/simd512
 
 pub const lane_order = 3
@@ -21,7 +20,8 @@ pub type Order = Int where min_order <= it <= max_order
 pub type Flips { s0: u64, s1: u64, next_s1: u64, s3: u64 }
 
 pub fn Flips.new(seed: u64) -> Flips {
-  [s0, s1, s2, s3] = arrays.map([u64(1), 2, 3, 4], index => split_mix(seed, index))
+  (s0, s1, s2, s3) =
+    (split_mix(seed, 1), split_mix(seed, 2), split_mix(seed, 3), split_mix(seed, 4))
   Flips { s0, s1, next_s1: s0 ^ s1 ^ s2, s3 }
 }
 

@@ -3,54 +3,84 @@
 // A cup's surplus is what it holds less its ideal share, times the proportions' total. The gauge
 // only sees the cups now and then. In between, a surplus went highest if the cup's own marbles all
 // came first, and lowest if they all came last.
-import arrays
+import cpu/simd512
 import ../proportions { Proportions, max_cups }
+import ./chunk { Counts }
 import ./flips { lane_count }
 
 // A number of marbles for each lane.
-pub type Sums = [u32; lane_count]
+type Sums = [u32; lane_count]
 
 // What a cup got, and limits that its surplus didn't pass, if it had started from none.
 pub data Swing { landed: Int, high: Int, low: Int }
 
 pub data Stretch { swings: List<Swing>, delivered: Int }
 
-// This is one cup's swing in each lane.
-type Track { high: [Int; lane_count], low: [Int; lane_count], landed: Sums, before: Sums }
+type Surpluses = [Int; lane_count]
 
-pub type Gauge { proportions: read Proportions, tracks: List<Track>, delivered: Sums }
-
-pub fn Gauge.new(proportions: Proportions) -> Gauge {
-  blank = Track { high: [0; 8], low: [0; 8], landed: [0; 8], before: [0; 8] }
-  Gauge { proportions, tracks: List.filled(proportions.parts.size, blank), delivered: [0; 8] }
+// Follows a stretch in each lane. Its lists have an item for each cup.
+pub type Gauge {
+  proportions: read Proportions,
+  landed: List<Sums>,
+  landed_before: List<Sums>,  // These are from the check before.
+  highs: List<Surpluses>,
+  lows: List<Surpluses>,
+  delivered: Sums = [0; lane_count],
 }
 
-// `landed_in` gives all that a cup has had so far.
-pub inline fn Gauge.check(edit self, landed_in: fn(Int) -> Sums) {
-  require @tracks.size <= max_cups
+pub fn Gauge.new(proportions: Proportions) -> Gauge {
+  cup_count = proportions.parts.size
+  Gauge {
+    proportions,
+    landed: List.filled(cup_count, [u32(0); lane_count]),
+    landed_before: List.filled(cup_count, [u32(0); lane_count]),
+    highs: List.filled(cup_count, [0; lane_count]),
+    lows: List.filled(cup_count, [0; lane_count]),
+  }
+}
 
-  edit tracks = @tracks[..]
+// `counts` has all the launches so far, and `by_cup` says which of its buckets lead to each cup.
+pub simd fn Gauge.check(edit self, counts: [Counts], by_cup: [List<u16>]) {
+  require by_cup.size <= max_cups
+
+  simd512.enable()
+  swap(edit @landed, edit @landed_before)
   var sum = [0; lane_count]
-  for cup in 0..tracks.size {
-    landed = landed_in(cup)
-    (tracks[cup].before, tracks[cup].landed) = (tracks[cup].landed, landed)
-    sum = arrays.filled_by(k => sum[k] + landed[k])
+  for cup, buckets in by_cup {
+    landed = sum_of(counts, buckets)
+    @landed[cup] = landed
+    for k in 0..lane_count { sum[k] += landed[k] }
   }
 
-  delivered = arrays.map(sum, count => u32(count))
+  var delivered = [u32(0); lane_count]
+  for k in 0..lane_count { delivered[k] = u32(sum[k]) }
   delivered_before = replace(edit @delivered, delivered)
   total = @proportions.total
-  for cup, part in @proportions.parts[..tracks.size] {
-    Track { landed, before, .. } = tracks[cup]
-    var high = tracks[cup].high, low = tracks[cup].low
+  for cup, part in @proportions.parts {
+    landed = @landed[cup]
+    before = @landed_before[cup]
+    var high = @highs[cup], low = @lows[cup]
     for k in 0..lane_count {
       highest = surplus(landed[k], Int(delivered_before[k]) - before[k], part, total)
       lowest = surplus(before[k], Int(delivered[k]) - landed[k], part, total)
       (high[k], low[k]) = (max(high[k], highest), min(low[k], lowest))
     }
 
-    (tracks[cup].high, tracks[cup].low) = (high, low)
+    @highs[cup] = high
+    @lows[cup] = low
   }
+}
+
+inline fn sum_of(counts: [Counts], buckets: [u16]) -> Sums {
+  require buckets.size <= 65_536
+
+  var sums = [u32(0); lane_count]
+  for bucket in buckets {
+    row = counts[bucket]
+    for k in 0..lane_count { sums[k] += row[k] }
+  }
+
+  sums
 }
 
 inline fn surplus(own: Int, others: Int, part: Int, total: Int) -> Int {
@@ -60,14 +90,17 @@ inline fn surplus(own: Int, others: Int, part: Int, total: Int) -> Int {
 // Joins the stretches of these lanes, each of which takes up where the one before it ended.
 pub inline fn Gauge.stretch(self, first_lane: Int, end_lane: Int) -> Stretch {
   total = @proportions.total
-  swings = List.filled_by(@tracks.size, cup => {
-    (track, part) = (@tracks[cup], @proportions.parts[cup])
+  swings = List.filled_by(@landed.size, cup => {
+    part = @proportions.parts[cup]
+    landed = @landed[cup]
+    highs = @highs[cup]
+    lows = @lows[cup]
     var swing = Swing { landed: 0, high: 0, low: 0 }, start = 0
     for k in first_lane..end_lane {
-      swing.high = max(swing.high, start + track.high[k])
-      swing.low = min(swing.low, start + track.low[k])
-      swing.landed += track.landed[k]
-      start += Int(track.landed[k]) * total - Int(@delivered[k]) * part
+      swing.high = max(swing.high, start + highs[k])
+      swing.low = min(swing.low, start + lows[k])
+      swing.landed += landed[k]
+      start += Int(landed[k]) * total - Int(@delivered[k]) * part
     }
 
     swing

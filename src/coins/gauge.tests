@@ -20,13 +20,13 @@ test "no cup passes the ceiling, which is at most a block away" (
   blocks: Blocks,
 ) {
   proportions = proportions_of(parts)
-  var gauge = Gauge(proportions), landed = List.filled(parts.size, [u32(0); lane_count])
+  var gauge = Gauge(proportions), landed = List.filled(parts.size, [u16(0); lane_count])
   for block in blocks {
     for k, landings in block {
       for landing in landings { landed[Int(landing) % parts.size][k] += 1 }
     }
 
-    gauge.check(cup => landed[cup])
+    gauge.check(landed, List.filled_by(parts.size, cup => List.filled(1, u16(cup))))
   }
 
   (first_lane, end_lane) = each((0, 8), (0, 1), (5, 6))

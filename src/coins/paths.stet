@@ -5,7 +5,6 @@
 // outlet. Paths share a bucket if they agree as far as their outlet. So the bucket is a shift of
 // the path less an offset, and both depend only on the outlet's level. That's a straight line for
 // each level, each steeper than the last, and the right one for a path is the highest.
-import hint
 import ../design { Design }
 import ./chunk { Chunk, Counts }
 import ./flips { Lanes, lane_count }
@@ -101,10 +100,7 @@ pub inline fn Paths.count(self, chunk: Chunk, after_block: fn([Counts])) -> List
         counts[ahead[first + steps_per_row * k + step]][k] += 1
       }
 
-      if chunk.ends_block(steps_per_row * (row - rows_ahead + 1)) {
-        hint.cold_path()
-        after_block(counts)
-      }
+      if chunk.ends_block(steps_per_row * (row - rows_ahead + 1)) { after_block(counts) }
     }
 
     flips = next_flips(edit lanes)

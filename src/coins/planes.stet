@@ -2,7 +2,6 @@
 //
 // A plane is a word with one bit from each of 64 launches. The launches that take an exit are those
 // that reach its junction and make its turn, which is the `and` of two planes.
-import hint
 import cpu/simd512
 import ../design { Design }
 import ./chunk { Chunk, Counts }
@@ -59,15 +58,7 @@ pub inline fn Planes.count(self, chunk: Chunk, after_block: fn([Counts])) -> Lis
       every lane in 0..lane_count { counts[bucket][lane] <= group_steps * done }
     }
 
-    for word in 0..group_size {
-      match @levels {
-        1..=2 => next_turns<4, 2>(edit lanes, word, edit turns)
-        3..=4 => next_turns<8, 4>(edit lanes, word, edit turns)
-        5..=6 => next_turns<16, 6>(edit lanes, word, edit turns)
-        else => next_turns<16, 8>(edit lanes, word, edit turns)
-      }
-    }
-
+    @next_group(edit lanes, edit turns)
     for before, way in @into_junctions {
       for word in 0..group_size {
         arrivals[before + 1][word] = both(arrivals[way.junction][word], turns[way.turn][word])
@@ -88,6 +79,17 @@ pub inline fn Planes.count(self, chunk: Chunk, after_block: fn([Counts])) -> Lis
   }
 
   counts
+}
+
+inline fn Planes.next_group(self, edit lanes: Lanes, edit turns: [Group; 4 * max_levels]) {
+  for word in 0..group_size {
+    match @levels {
+      1..=2 => next_turns<4, 2>(edit lanes, word, edit turns)
+      3..=4 => next_turns<8, 4>(edit lanes, word, edit turns)
+      5..=6 => next_turns<16, 6>(edit lanes, word, edit turns)
+      else => next_turns<16, 8>(edit lanes, word, edit turns)
+    }
+  }
 }
 
 inline fn both(a: Row, b: Row) -> Row {
@@ -120,7 +122,6 @@ simd fn next_turns<width, levels>(
   word: Word,
   edit turns: [Group; 4 * max_levels],
 ) {
-  hint.no_inline()
   simd512.enable()
   var own = lanes, planes = [[u64(0); lane_count]; width]
   for at in 0..width { planes[at] = own.next_packed(width) }

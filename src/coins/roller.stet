@@ -1,5 +1,4 @@
 // Rolls launches in order, with a meter on every marble.
-import hint
 import ./flips { Flips }
 import ../stray { Meter, Reading }
 import ./gauge { Position }
@@ -40,7 +39,6 @@ pub inline fn Roller.roll(edit self, launches: Int, on_outlet: fn(Int)) -> Int {
 }
 
 fn Roller.land(edit self, landings: [u16]) {
-  hint.no_inline()
   for cup in landings {
     @cups[cup] += 1
     @meter.record(cup, @cups)

@@ -1,9 +1,8 @@
 // Counts where a chunk of launches go, in all its lanes at once.
-import hint
 import cpu/simd512
 import ./chunk { Chunk, ChunkOrder, Counts }
 import ./flips { Flips, lane_count, lane_order, min_order }
-import ./gauge { Gauge, Sums }
+import ./gauge { Gauge }
 import ./outlets { Outlets }
 import ./paths { Paths }
 import ./planes { Planes }
@@ -64,9 +63,9 @@ pub simd fn Tally.count(self, chunk: Chunk) -> (Gauge, List<Counts>) {
   simd512.enable()
   var gauge = Gauge(@outlets.design.proportions)
   counts = match @method {
-    :by_table => count_by_table(@outlets, chunk, so_far => @check(so_far, edit gauge))
-    :by_path(paths) => paths.count(chunk, so_far => @check(so_far, edit gauge))
-    :by_plane(planes) => planes.count(chunk, so_far => @check(so_far, edit gauge))
+    :by_table => count_by_table(@outlets, chunk, so_far => gauge.check(so_far, @by_cup))
+    :by_path(paths) => paths.count(chunk, so_far => gauge.check(so_far, @by_cup))
+    :by_plane(planes) => planes.count(chunk, so_far => gauge.check(so_far, @by_cup))
   }
 
   (gauge, counts)
@@ -85,22 +84,4 @@ inline fn count_by_table(
   }
 
   counts
-}
-
-simd fn Tally.check(self, counts: [Counts], edit gauge: Gauge) {
-  hint.no_inline()
-  simd512.enable()
-  gauge.check(cup => sum_of(counts, @by_cup[cup]))
-}
-
-inline fn sum_of(counts: [Counts], buckets: [u16]) -> Sums {
-  require buckets.size <= 65_536
-
-  var sums = [u32(0); lane_count]
-  for bucket in buckets {
-    row = counts[bucket]
-    for k in 0..lane_count { sums[k] += row[k] }
-  }
-
-  sums
 }
