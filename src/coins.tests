@@ -78,7 +78,23 @@ test "a long run agrees with the plain version" {
     List.filled_by(30, cup => Part(1_000_000 - cup)),
   )
   design = Design(Proportions(parts))
-  expect run(design, 400_000, 1) == plain_run(design, 400_000, 1)
+  plain = plain_run(design, 400_000, 1)
+  expect run(design, 400_000, 1) == plain
+
+  // With short waves the chunks soon grow, so a suspect's lanes are tallied as chunks too.
+  expect run(design, 400_000, 1, hurried) == plain
+}
+
+// One large cup among small ones has the loosest ceilings.
+test "a lopsided run agrees with the plain version" (parts: SmallParts, large: u16, seed: u64) {
+  set_time_limit(120s)
+  design = Design(Proportions(proportions_of(parts).parts + [Part(large)]))
+  expect run(design, 20_000, seed, hurried) == plain_run(design, 20_000, seed)
+}
+
+test "a cup that takes every marble never strays" {
+  outcome = run(Design(Proportions([0, 7, 0])), 30_000, 1)
+  expect outcome.cups == [0, 30_000, 0] and outcome.furthest_stray() == 0
 }
 
 test "every way that the coins can fall, taken once, gives each cup its part" (parts: SmallParts) {
