@@ -8,7 +8,7 @@ import ../outcome { Marbles }
 import ../stray { Reading, blank_readings }
 import ./chunk { Chunk, ChunkOrder, max_chunk_order }
 import ./flips { Flips, lane_count, lane_order }
-import ./gauge { Position, Stretch }
+import ./gauge { Position, Stretch, Swing }
 import ./suspects { Suspect, append, settle }
 import ./tally { Tally }
 
@@ -46,7 +46,7 @@ pub fn run(tally: Tally, marbles: Marbles, seed: u64, pace: Pace = Pace {}) -> S
   var slots = List<Slot>(), suspects = List<Suspect>()
   while marbles - survey.position.delivered >= lane_count << pace.min_order {
     chunks = survey.plan_wave(tally, marbles, pace)
-    slots.grow_to(chunks.size, Slot.empty(tally.bucket_outlets.size))
+    slots.grow_to(chunks.size, Slot.empty(design.cup_count(), tally.bucket_outlets.size))
     slots[..chunks.size].parallel_each((at, edit slot) => slot.fill(tally, chunks[at]))
     for at, chunk in chunks {
       stretch = slots[at].stretch
@@ -98,13 +98,22 @@ fn Survey.plan_wave(edit self, tally: Tally, marbles: Marbles, pace: Pace) -> Li
   chunks
 }
 
-fn Slot.empty(bucket_count: Int) -> Slot {
-  stretch = Stretch { swings: [], delivered: 0 }
+fn Slot.empty(cup_count: Int, bucket_count: Int) -> Slot {
+  stretch = Stretch {
+    swings: List.filled(cup_count, Swing { landed: 0, high: 0, low: 0 }),
+    delivered: 0,
+  }
+
   Slot { stretch, buckets: List.filled(bucket_count, u32(0)) }
 }
 
 simd fn Slot.fill(edit self, tally: Tally, chunk: Chunk) {
   (gauge, counts) = tally.count(chunk)
-  @stretch = gauge.stretch(0, lane_count)
+
+  // The slot keeps its own list. Lists that one core makes and another frees leave gaps in the
+  // heap.
+  stretch = gauge.stretch(0, lane_count)
+  @stretch.swings.copy_from(stretch.swings)
+  @stretch.delivered = stretch.delivered
   for bucket, by_lane in counts { @buckets[bucket] += u32(by_lane.sum(count => Int(count))) }
 }
