@@ -13,8 +13,9 @@
 4. The drawing shows the run that was simulated: a tree of junctions with four exits each.
 5. The comparison is fair. The coins give each cup its share on average, and the chart never misses
    a moment at which either run strayed further.
-6. Ten million marbles through a few hundred junctions take seconds, and more marbles need no more
-   memory.
+6. Ten million marbles through a few hundred junctions take seconds, and memory has a bound that
+   doesn't depend on the number of marbles.
+7. A seed gives the same report on any processor and any number of cores.
 
 ## Other rules
 - A marble that goes back to the top is launched again at once, and counts only when it lands.

@@ -67,22 +67,43 @@ To flip the same coins again, add --seed 1
   the proportions' sum to see the rotors come out exact.
 - `--seed` repeats an earlier run's coin flips. Without it, they're new each time.
 
-For a large run, try `tmp/main -n 10000000 $(seq 250)`. It has 497 junctions, and takes under a second
-and about 1 MB. More marbles need no more memory. The largest input takes about a minute.
+## Speed
+For a large run, try `tmp/main -n 100000000 $(seq 250)`. These times are for a hundred million marbles,
+on four cores with AVX-512. Without AVX-512 they're up to three times as long.
+
+| Proportions | Junctions | Time | Memory |
+|-|-|-|-|
+| 1 to 250 | 497 | 50 ms | 3.3 MB |
+| 1:10:45:120:210:252:210:120:45:10:1 | 18 | 14 ms | 2 MB |
+| 5:3:1 | 3 | 15 ms | 2 MB |
+
+A billion marbles take about the same memory. Set `STET_CORES` to use fewer cores, which never changes
+the report.
+
+- The rotors are rolled for one round, which delivers the proportions' sum and leaves every rotor where
+  it began. Later rounds go just the same way, so they're added on. A large sum is therefore slow, and
+  the largest input takes about 40 seconds.
+- Every launch has its own coin flips. They're counted on all cores, and only the parts of the run that
+  could hold a furthest stray are gone over marble by marble. src/coins/survey.stet explains how.
 
 ## What's proved
 These hold for any proportions and any number of marbles within the limits, in a run that finishes.
-- Every marble ends in exactly one cup, with rotors or with coins. With rotors, none can circle forever.
+- With rotors, every marble ends in exactly one cup, and none can circle forever.
 - With rotors, the cups hold precisely the requested proportions whenever the number delivered is a
   multiple of their sum. In between, each cup holds no less than at the multiple before, and no more
   than at the next.
 - With rotors, no junction's exits ever differ in use by more than one.
 
-src/proofs/rotors.stet explains why rotors are exact.
+src/proofs/rotors.stet explains why rotors are exact. Past the first round, these are proved of the
+counts that are added on. That rolling every marble would give the same counts is only tested.
 
 ## What's only tested
+- That with coins, too, every marble ends in exactly one cup.
+- That both runs give just what a plain version does, which rolls each marble through each junction.
+  The plain versions are in src/rotors.tests and src/coins.tests, and test/long-runs.sh checks the
+  reports of long runs.
 - Reading the command line, and all that's printed: the drawing, the tables and the chart.
 - That the junctions form a tree, with no more outlets than it needs.
-- That the coins are fair, and that the furthest stray is measured at every marble.
-- That the program doesn't crash. Its indexes and arithmetic are checked as it runs.
+- That the coins are fair, and that the furthest stray is found at whichever marble it happens.
+- That the program doesn't crash. Its indexes and arithmetic are proved safe, or checked as it runs.
 - Speed, in test/ten-million.sh. slow/billion.sh runs the largest input. Memory was measured by hand.

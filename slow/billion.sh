@@ -1,6 +1,6 @@
 #!/bin/sh
 # Runs the largest input: one whole round of a design with 1,000 cups, which is nearly a billion
-# marbles. It takes a minute or two. Set PROGRAM to the built program.
+# marbles. It takes up to a minute or so. Set PROGRAM to the built program.
 set -eu
 
 "$PROGRAM" -n 999500500 $(seq 999001 1000000) | tr -d , | awk '
