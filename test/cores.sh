@@ -1,0 +1,20 @@
+#!/bin/sh
+# A seed gives the same report on any number of cores. Only the built program can show that, since
+# `stet test` runs a parallel loop's passes in order.
+set -eu
+
+check() {
+  STET_CORES=1 "$PROGRAM" "$@" > alone
+  for cores in 2 3 4 16; do
+    STET_CORES=$cores "$PROGRAM" "$@" > together
+    cmp -s alone together || { echo "$cores cores gave another report for $*"; exit 1; }
+  done
+}
+
+# These are counted by planes, by paths and by the table. The last has many suspects to settle.
+for seed in 1 2 3; do
+  check -n 20000000 --seed "$seed" 5:3:1
+  check -n 10000001 --seed "$seed" $(seq 250)
+  check -n 3000000 --seed "$seed" 1000000:999999:1
+  check -n 2000000 --seed "$seed" $(seq 1000)
+done
