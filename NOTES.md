@@ -13,8 +13,8 @@
 4. The drawing shows the run that was simulated: a tree of junctions with four exits each.
 5. The comparison is fair. The coins give each cup its share on average, and the chart never misses
    a moment at which either run strayed further.
-6. Ten million marbles through a few hundred junctions take seconds, and memory has a bound that
-   doesn't depend on the number of marbles.
+6. Ten million marbles through a few hundred junctions take seconds, and memory doesn't grow with the
+   number of marbles: a billion take no more than a hundred million, give or take noise.
 7. A seed gives the same report on any processor and any number of cores.
 
 ## Other rules

@@ -108,4 +108,5 @@ counts that are added on. That rolling every marble would give the same counts i
 - That the program doesn't crash. Its indexes and arithmetic are proved safe, or checked as it runs.
 - That a seed gives the same report on 1 to 16 cores, in test/cores.sh, and with and without AVX-512,
   in test/processors.sh.
-- Speed, in test/ten-million.sh. slow/billion.sh runs the largest input. Memory was measured by hand.
+- Speed, in test/ten-million.sh. slow/billion.sh runs the largest input.
+- That a billion marbles take no more memory than a hundred million, in test/memory.sh.

@@ -16,7 +16,7 @@ import ./tally { Tally }
 pub data Pace {
   min_order: ChunkOrder = 10,
   max_chunks_per_wave: Int = 128,
-  max_suspects: Int = 128,
+  max_suspects: Int = 64,  // Each has a copy of the cups. With more, memory grows with the run.
 }
 
 // A wave ends with idle cores, so it should be long, but its slots shouldn't take much memory.
