@@ -88,6 +88,7 @@ the report.
 
 ## What's proved
 These hold for any proportions and any number of marbles within the limits, in a run that finishes.
+- The junctions form a tree, with four exits each.
 - With rotors, every marble ends in exactly one cup, and none can circle forever.
 - With rotors, the cups hold precisely the requested proportions whenever the number delivered is a
   multiple of their sum. In between, each cup holds no less than at the multiple before, and no more
@@ -103,7 +104,7 @@ counts that are added on. That rolling every marble would give the same counts i
   The plain versions are in src/rotors.tests and src/coins.tests, and test/long-runs.sh checks the
   reports of long runs.
 - Reading the command line, and all that's printed: the drawing, the tables and the chart.
-- That the junctions form a tree, with no more outlets than it needs.
+- That the design has no more outlets than it needs.
 - That the coins are fair, and that the furthest stray is found at whichever marble it happens.
 - That the program doesn't crash. Its indexes and arithmetic are proved safe, or checked as it runs.
 - That a seed gives the same report on 1 to 16 cores, in test/cores.sh, and with and without AVX-512,

@@ -29,6 +29,7 @@ pub type Design {
   }
 
   claim splits_evenly(@exits)
+  claim forms_a_tree(@exits)
 
 // Proofs give one number to each place that an exit can lead to. A junction has its own number, so
 // the top is 0, and the cups are negative.
@@ -65,6 +66,15 @@ pub spec fn splits_evenly(exits: [Exit]) -> Bool {
   }
 }
 
+// Just one exit leads to each junction below the top, and is_wired says that it's an earlier one's.
+pub spec fn forms_a_tree(exits: [Exit]) -> Bool {
+  every junction in 1..exits.size / 4 { ways_into(exits, junction) == 1 }
+}
+
+pub spec fn ways_into(exits: [Exit], to: Int) -> Int {
+  exits.count(exit => place(exit.route) == to)
+}
+
 spec fn open_share(exits: [Exit], from: Int) -> Int { exits[from..].sum(exit => exit.share) }
 
 spec fn is_power_of_four(n: Int) -> Bool {
@@ -83,7 +93,7 @@ pub fn Design.new(asked: Proportions) -> Design {
   // New exits go at the end, so the larger shares are always handed out first.
   while at < exits.size {
     invariant is_wired(exits, owed.size) and 4 * exits[0].share == round
-    invariant splits_evenly(exits)
+    invariant splits_evenly(exits) and forms_a_tree(exits)
     invariant every exit in exits { is_power_of_four(exit.share) }
     invariant every later in at..exits.size { exits[later].route is :top }
     invariant spare >= 0 and every amount in owed { amount >= 0 }
@@ -104,7 +114,7 @@ pub fn Design.new(asked: Proportions) -> Design {
       spare -= share
     } else {
       prove share > 1 and share % 4 == 0
-      prove share_into(exits, exits.size / 4) == 0
+      prove share_into(exits, exits.size / 4) == 0 and ways_into(exits, exits.size / 4) == 0
       connect(edit exits, at, :junction(u32(exits.size / 4)))
       add_junction(edit exits, share)
     }
@@ -136,6 +146,10 @@ fn add_junction(edit exits: List<Exit>, arrivals: Int) {
     if to != 0 { share_into(exits, to) == share_into(old exits, to) }
   }
 
+  claim every to: Int {
+    if to != 0 { ways_into(exits, to) == ways_into(old exits, to) }
+  }
+
   claim every from in 0..=(old exits).size {
     open_share(exits, from) == open_share(old exits, from) + arrivals / 4 * 4
   }
@@ -149,6 +163,12 @@ fn connect(edit exits: List<Exit>, at: Int, route: Route) {
     if to != 0 {
       share_into(exits, to)
         == share_into(old exits, to) + if place(route) == to { (old exits)[at].share } else { 0 }
+    }
+  }
+
+  claim every to: Int {
+    if to != 0 {
+      ways_into(exits, to) == ways_into(old exits, to) + Int(place(route) == to)
     }
   }
 
