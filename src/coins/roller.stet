@@ -10,7 +10,7 @@ pub type Roller { outlets: read Outlets, flips: Flips, meter: Meter, pub readonl
 
 // Takes up a run at this position, with the strays that are known so far.
 pub fn Roller.new(outlets: Outlets, flips: Flips, position: Position, known: [Reading]) -> Roller {
-  meter = Meter.resume(outlets.design.proportions, known, position.delivered)
+  meter = Meter.resume(outlets.design.proportions, known, position.delivered, proof_only([]))
   Roller { outlets, flips, meter, cups: position.cups }
 }
 
