@@ -1,47 +1,99 @@
 // Runs a design with a rotor in each junction.
 part proofs/rotors
 
+import ./course {
+  furthest_by, furthest_grows, furthest_is_at_most, hold, stray_counts, stray_of, surplus_of,
+  surpluses_add_up,
+}
 import ./design { Design, Exit, cup_place, place, share_into }
 import ./outcome { Marbles, Outcome }
 import ./proportions { Part, Proportions }
-import ./stray { Meter }
+import ./stray { History, Meter, are_exact, readings_are_exact, span }
 
 // A two-bit counter, which points at the exit that the junction's next marble will take.
 type Rotor = u8 where it < 4
 
-type Machine { design: read Design, rotors: List<Rotor>, exit_uses: List<Int>, cups: List<Int> }
-  claim @exit_uses.size == 4 * @rotors.size and takes_turns(@rotors, @exit_uses)
-  claim @exit_uses.size == @design.exits.size and @cups.size == @design.proportions.parts.size
-  claim every count in @exit_uses { count >= 0 }
+// The claims compare a run with this model, which rolls every marble through every junction.
+pub spec data Rolled {
+  rotors: List<Rotor>,
+  exit_uses: List<Int>,
+  cups: List<Int>,
+  landings: List<Int>,
+}
 
-  // Between launches, each cup holds all that was sent to it, and each junction has passed all on.
-  claim every cup in 0..@cups.size {
-    @cups[cup] == uses_into(@design.exits, @exit_uses, cup_place(cup))
-  }
-  claim every junction in 1..@rotors.size {
-    passes(@exit_uses, junction) == uses_into(@design.exits, @exit_uses, junction)
-  }
+pub spec fn rolled(design: Design, launches: Int) -> Rolled {
+  opaque
 
-// The exits that a rotor has already passed are one use ahead of its last exit.
-spec fn takes_turns(rotors: [Rotor], exit_uses: [Int]) -> Bool {
-  every exit in 0..exit_uses.size {
-    exit_uses[exit] == exit_uses[exit / 4 * 4 + 3] + Int(exit % 4 < rotors[exit / 4])
+  claim result.fits(design)
+
+  if launches > 0 { return rolled(design, launches - 1).roll_from(0, design) }
+  Rolled {
+    rotors: range_list(0, design.exits.size / 4).map(_ => Rotor(0)),
+    exit_uses: design.exits.map(_ => 0),
+    cups: design.proportions.parts.map(_ => 0),
+    landings: [],
   }
 }
 
-spec fn passes(exit_uses: [Int], junction: Int) -> Int {
+spec fn Rolled.roll_from(self, junction: Int, design: Design) -> Rolled {
+  require @fits(design), 0 <= junction < @rotors.size
+  decreases @rotors.size - junction
+  claim result.fits(design)
+
+  passed = @passing(junction)
+  match design.exits[4 * junction + @rotors[junction]].route {
+    :junction(next) => passed.roll_from(next, design)
+    :top => passed
+    :cup(cup) => Rolled { ..passed, cups: one_more(@cups, cup), landings: @landings + [Int(cup)] }
+  }
+}
+
+spec fn Rolled.passing(self, junction: Int) -> Rolled {
+  require 0 <= junction < @rotors.size, @exit_uses.size == 4 * @rotors.size
+
+  turn = @rotors[junction]
+  rotors = @rotors.with_item_at(junction, Rotor((turn + 1) % 4))
+  Rolled { ..self, rotors, exit_uses: one_more(@exit_uses, 4 * junction + turn) }
+}
+
+pub spec fn Rolled.fits(self, design: Design) -> Bool {
+  @exit_uses.size == design.exits.size
+    and @exit_uses.size == 4 * @rotors.size
+    and @cups.size == design.proportions.parts.size
+}
+
+spec fn one_more(counts: [Int], at: Int) -> [Int] {
+  require 0 <= at < counts.size
+
+  counts.with_item_at(at, counts[at] + 1)
+}
+
+pub spec fn passes(exit_uses: [Int], junction: Int) -> Int {
+  require 0 <= junction and 4 * junction + 4 <= exit_uses.size
+
   first = 4 * junction
   exit_uses[first] + exit_uses[first + 1] + exit_uses[first + 2] + exit_uses[first + 3]
 }
 
-spec fn Machine.launches(self) -> Int { passes(@exit_uses, 0) }
+type Machine { design: read Design, rotors: List<Rotor>, exit_uses: List<Int>, cups: List<Int> }
+  claim @exit_uses.size == @design.exits.size and @launches() >= 0
+  claim @rotors == @model().rotors and @exit_uses == @model().exit_uses and @cups == @model().cups
 
-// Counts the marbles that have been sent to a place.
-spec fn uses_into(exits: [Exit], exit_uses: [Int], to: Int) -> Int {
-  if exits.size == 0 or exit_uses.size != exits.size { return 0 }
-  last = exits.size - 1
-  uses_into(exits[..last], exit_uses[..last], to)
-    + if place(exits[last].route) == to { exit_uses[last] } else { 0 }
+spec fn Machine.launches(self) -> Int {
+  require @exit_uses.size >= 4
+
+  passes(@exit_uses, 0)
+}
+
+spec fn Machine.model(self) -> Rolled {
+  require @exit_uses.size >= 4
+
+  rolled(@design, @launches())
+}
+
+// The last of these launches delivered a marble.
+pub spec fn ends_in_a_cup(design: Design, launches: Int) -> Bool {
+  rolled(design, launches).landings.size == rolled(design, launches - 1).landings.size + 1
 }
 
 // Each cup has its part for every whole multiple of the total that's been delivered. The marbles
@@ -90,6 +142,16 @@ pub fn run(design: Design, marbles: Marbles) -> Outcome {
     }
   }
 
+  // It ends just as the model does, at the launch that delivers the last marble.
+  spec launches = passes(result.exit_uses, 0)
+  spec model = rolled(design, launches)
+  claim result.cups == model.cups and result.exit_uses == model.exit_uses
+  claim model.landings.size == marbles and ends_in_a_cup(design, launches)
+
+  // The chart misses no moment at which the model strayed further.
+  claim span(result.readings, marbles)
+  claim are_exact(result.readings, model.landings, design.proportions)
+
   // A round of launches delivers the total, and leaves every rotor where it began. So all rounds go
   // alike, and the run ends as the first one stood after this many marbles.
   total = design.proportions.total
@@ -98,37 +160,49 @@ pub fn run(design: Design, marbles: Marbles) -> Outcome {
 
   var machine = Machine(design)
   var meter = Meter(design.proportions, marbles)
-  for delivered in 0..in_last_round {
-    invariant machine.cups.sum() == delivered
+  spec blank = meter.history.known
+  machine.deliver_many(in_last_round, edit meter)
 
-    cup = machine.deliver()
-    meter.record(cup, machine.cups)
-  }
-
-  proof cups_are_fair(machine)
+  spec early_launches = machine.launches()
+  spec all_launches = early_launches + earlier_rounds * design.round
   cups = List.filled_by(machine.cups.size, cup => {
     machine.cups[cup] + earlier_rounds * design.proportions.parts[cup]
   })
 
-  proof whole_rounds_keep_it_fair(machine.cups, cups, design.proportions, earlier_rounds)
   exit_uses = List.filled_by(design.exits.size, at => {
     machine.exit_uses[at] + earlier_rounds * design.exits[at].share
   })
 
-  // The meter has to see the rest of the first round. No later one strays further.
-  for _ in in_last_round..min(total, marbles) {
-    cup = machine.deliver()
-    meter.record(cup, machine.cups)
+  proof {
+    rounds_go_alike(design, earlier_rounds, early_launches)
+    rounds_go_alike(design, earlier_rounds, early_launches - 1)
+    whole_rounds_are_exact(design, earlier_rounds)
+    stays_balanced(design, all_launches)
+    cups_are_fair(design, rolled(design, all_launches))
+    prove cups == rolled(design, all_launches).cups
+    prove exit_uses == rolled(design, all_launches).exit_uses
+    prove rolled(design, all_launches).landings.size == marbles
   }
 
-  Outcome { cups, exit_uses, readings: meter.finish(machine.cups) }
+  // The meter has to see the rest of the first round. No later one strays further.
+  machine.deliver_many(min(total, marbles) - in_last_round, edit meter)
+  proof stays_balanced(design, machine.launches())
+  readings = meter.finish(machine.cups)
+  proof readings_are_exact(blank, readings, machine.model().landings, marbles, design.proportions)
+  prove every reading in readings {
+    reading.furthest
+      == furthest_by(rolled(design, all_launches).landings, reading.delivered, design.proportions)
+  } by {
+    first_round_strays_furthest(design, machine.launches(), all_launches, reading.delivered)
+  }
+
+  Outcome { cups, exit_uses, readings }
 }
 
 fn Machine.new(design: Design) -> Machine {
-  prove every to: Int {
-    uses_into(design.exits, List.filled(design.exits.size, 0), to) == 0
-  }
+  claim result.design == design and result.model().landings == []
 
+  proof unfold rolled(design, 0)
   Machine {
     design,
     rotors: List.filled(design.junction_count(), Rotor(0)),
@@ -137,15 +211,38 @@ fn Machine.new(design: Design) -> Machine {
   }
 }
 
+fn Machine.deliver_many(edit self, marbles: Int, edit meter: Meter) {
+  proved require marbles >= 0 and meter.is_tracking() and meter.proportions == @design.proportions
+  proved require meter.history.landings == @model().landings
+  claim @design == old @design and meter.is_tracking() and meter.proportions == @design.proportions
+  claim meter.history == History { ..old meter.history, landings: @model().landings }
+  claim @model().landings.size == (old self).model().landings.size + marbles
+  claim if marbles > 0 { ends_in_a_cup(@design, @launches()) }
+
+  for done in 0..marbles {
+    invariant @design == old @design
+      and meter.is_tracking()
+      and meter.proportions == @design.proportions
+    invariant meter.history == History { ..old meter.history, landings: @model().landings }
+    invariant @model().landings.size == (old self).model().landings.size + done
+    invariant if done > 0 { ends_in_a_cup(@design, @launches()) }
+
+    cup = @deliver()
+    proof stays_balanced(@design, @launches())
+    meter.record(cup, @cups)
+  }
+}
+
 // Launches one marble until it lands, and returns its cup.
 fn Machine.deliver(edit self) -> Int {
-  claim 0 <= result < (old @cups).size
-  claim @cups == (old @cups).with_item_at(result, (old @cups)[result] + 1)
+  claim @design == old @design and ends_in_a_cup(@design, @launches())
+  claim @model().landings == (old self).model().landings + [result]
 
   loop {
-    decreases (@cups.sum() + 1) * @design.round - @launches()
+    invariant @design == old @design and @model().landings == (old self).model().landings
+    decreases (@model().landings.size + 1) * @design.round - @launches()
 
-    proof launches_are_bounded(self)
+    proof launches_are_bounded(@design, @launches())
     if @launch() is some(cup) { return cup }
   }
 }
@@ -154,40 +251,26 @@ fn Machine.deliver(edit self) -> Int {
 fn Machine.launch(edit self) -> Int? {
   claim @launches() == (old self).launches() + 1
   claim identical(@design, old @design)
-  claim match result {
-    some(cup) =>
-      0 <= cup < @cups.size and @cups == (old @cups).with_item_at(cup, (old @cups)[cup] + 1)
-    none => @cups == old @cups
-  }
+  claim @model().landings
+    == (old self).model().landings + if result is some(cup) { [cup] } else { [] }
 
+  spec landings = @model().landings
+  spec after = rolled(@design, @launches() + 1)
+  proof unfold rolled(@design, @launches() + 1)
+  proof stays_balanced(@design, @launches() + 1)
   var junction = 0
   loop {
-    invariant 0 <= junction < @rotors.size and takes_turns(@rotors, @exit_uses)
-    invariant every count in @exit_uses { count >= 0 }
-    invariant @launches() == (old self).launches() + Int(junction > 0)
-    invariant every cup in 0..@cups.size {
-      @cups[cup] == uses_into(@design.exits, @exit_uses, cup_place(cup))
-    }
-
-    invariant every other in 1..@rotors.size {
-      passes(@exit_uses, other) + Int(other == junction)
-        == uses_into(@design.exits, @exit_uses, other)
-    }
-
+    invariant 0 <= junction < @rotors.size
+    invariant Rolled { rotors: @rotors, exit_uses: @exit_uses, cups: @cups, landings }.fits(@design)
+    invariant Rolled { rotors: @rotors, exit_uses: @exit_uses, cups: @cups, landings }.roll_from(
+      junction, @design,
+    ) == after
     decreases @rotors.size - junction
 
     turn = @rotors[junction]
     @rotors[junction] = (turn + 1) % 4
     exit = 4 * junction + turn
-    spec before = @exit_uses
     @exit_uses[exit] += 1
-    prove every to: Int {
-      uses_into(@design.exits, @exit_uses, to)
-        == uses_into(@design.exits, before, to) + Int(place(@design.exits[exit].route) == to)
-    } by {
-      one_more_use(@design.exits, before, exit, to)
-    }
-
     match @design.exits[exit].route {
       :junction(next) => junction = next
       :top => return none

@@ -17,3 +17,16 @@ pub proof fn furthest_grows(
   require start.is_prefix_of(run), sooner <= later
   claim furthest_by(start, sooner, proportions) <= furthest_by(run, later, proportions)
 }
+
+pub proof fn surpluses_add_up(first: [Int], second: [Int], proportions: Proportions) {
+  claim every cup in 0..proportions.parts.size {
+    surplus_of(first + second, cup, proportions)
+      == surplus_of(first, cup, proportions) + surplus_of(second, cup, proportions)
+  }
+}
+
+pub proof fn furthest_is_at_most(run: [Int], delivered: Int, limit: Int, proportions: Proportions) {
+  require limit >= 0
+  require every time in 1..=min(delivered, run.size) { stray_of(run[..time], proportions) <= limit }
+  claim furthest_by(run, delivered, proportions) <= limit
+}

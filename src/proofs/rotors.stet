@@ -4,7 +4,85 @@
 // turns, so each has been used between n and n + 1 times its share. The same then goes for the
 // junctions below, and so for each cup and its part. If the cups hold a whole multiple of the
 // total, they must all be at the low end or all at the high end.
+//
+// After a whole number of rounds, the launches are at the high end of one round and the low end of
+// the next. So each exit has had just its share, every rotor is where it began, and the marbles
+// that follow go as the first ones did.
 part of rotors
+
+// The exits that a rotor has already passed are one use ahead of its last exit.
+spec fn takes_turns(rotors: [Rotor], exit_uses: [Int]) -> Bool {
+  every exit in 0..exit_uses.size {
+    exit_uses[exit] == exit_uses[exit / 4 * 4 + 3] + Int(exit % 4 < rotors[exit / 4])
+  }
+}
+
+// Counts the marbles that have been sent to a place.
+spec fn uses_into(exits: [Exit], exit_uses: [Int], to: Int) -> Int {
+  if exits.size == 0 or exit_uses.size != exits.size { return 0 }
+  last = exits.size - 1
+  uses_into(exits[..last], exit_uses[..last], to)
+    + if place(exits[last].route) == to { exit_uses[last] } else { 0 }
+}
+
+// Each cup holds all that was sent to it, and each junction has passed all on, apart from a marble
+// that's on its way into this one. That's 0 between launches.
+spec fn Rolled.is_balanced(self, design: Design, entering: Int) -> Bool {
+  @fits(design)
+    and takes_turns(@rotors, @exit_uses)
+    and hold(@cups, @landings)
+    and @cups.sum() == @landings.size
+    and (every cup in 0..@cups.size {
+      @cups[cup] == uses_into(design.exits, @exit_uses, cup_place(cup))
+    })
+    and every junction in 1..@rotors.size {
+      passes(@exit_uses, junction) + Int(junction == entering)
+        == uses_into(design.exits, @exit_uses, junction)
+    }
+}
+
+proof fn stays_balanced(design: Design, launches: Int) {
+  require launches >= 0
+  claim rolled(design, launches).is_balanced(design, 0)
+  claim passes(rolled(design, launches).exit_uses, 0) == launches
+
+  unfold rolled(design, launches)
+  if launches > 0 {
+    stays_balanced(design, launches - 1)
+    rolling_keeps_the_balance(design, rolled(design, launches - 1), 0)
+  } else {
+    prove every to: Int {
+      uses_into(design.exits, rolled(design, 0).exit_uses, to) == 0
+    } by {
+      none_is_sent(design.exits, rolled(design, 0).exit_uses, to)
+    }
+  }
+}
+
+proof fn none_is_sent(exits: [Exit], used: [Int], to: Int) {
+  require every count in used { count == 0 }
+  claim uses_into(exits, used, to) == 0
+}
+
+proof fn rolling_keeps_the_balance(design: Design, run: Rolled, junction: Int) {
+  require run.is_balanced(design, junction), 0 <= junction < run.rotors.size
+  decreases run.rotors.size - junction
+  claim run.roll_from(junction, design).is_balanced(design, 0)
+  claim passes(run.roll_from(junction, design).exit_uses, 0)
+    == passes(run.exit_uses, 0) + Int(junction == 0)
+
+  exit = 4 * junction + run.rotors[junction]
+  passed = run.passing(junction)
+  prove takes_turns(passed.rotors, passed.exit_uses)
+  prove every to: Int {
+    uses_into(design.exits, passed.exit_uses, to)
+      == uses_into(design.exits, run.exit_uses, to) + Int(place(design.exits[exit].route) == to)
+  } by {
+    one_more_use(design.exits, run.exit_uses, exit, to)
+  }
+
+  if design.exits[exit].route is :junction(next) { rolling_keeps_the_balance(design, passed, next) }
+}
 
 spec fn is_in_round(amount: Int, share: Int, rounds: Int) -> Bool {
   rounds * share <= amount <= (rounds + 1) * share
@@ -31,17 +109,17 @@ proof fn place_is_in_round(exits: [Exit], used: [Int], to: Int, rounds: Int) {
   }
 }
 
-proof fn exits_are_in_round(machine: Machine, junctions: Int, rounds: Int) {
-  require 1 <= junctions <= machine.rotors.size
-  require is_in_round(machine.launches(), machine.design.round, rounds)
+proof fn exits_are_in_round(design: Design, run: Rolled, junctions: Int, rounds: Int) {
+  require run.is_balanced(design, 0), 1 <= junctions <= run.rotors.size
+  require is_in_round(passes(run.exit_uses, 0), design.round, rounds)
   claim every at in 0..4 * junctions {
-    is_in_round(machine.exit_uses[at], machine.design.exits[at].share, rounds)
+    is_in_round(run.exit_uses[at], design.exits[at].share, rounds)
   }
 
   last = junctions - 1
   if last > 0 {
-    exits_are_in_round(machine, last, rounds)
-    place_is_in_round(machine.design.exits, machine.exit_uses, last, rounds)
+    exits_are_in_round(design, run, last, rounds)
+    place_is_in_round(design.exits, run.exit_uses, last, rounds)
   }
 }
 
@@ -50,15 +128,16 @@ spec fn are_in_round(cups: [Int], parts: [Part], rounds: Int) -> Bool {
     and every cup in 0..cups.size { is_in_round(cups[cup], parts[cup], rounds) }
 }
 
-proof fn cups_are_in_round(machine: Machine, rounds: Int) {
-  require is_in_round(machine.launches(), machine.design.round, rounds)
-  claim are_in_round(machine.cups, machine.design.proportions.parts, rounds)
+proof fn cups_are_in_round(design: Design, run: Rolled, rounds: Int) {
+  require run.is_balanced(design, 0)
+  require is_in_round(passes(run.exit_uses, 0), design.round, rounds)
+  claim are_in_round(run.cups, design.proportions.parts, rounds)
 
-  exits_are_in_round(machine, machine.rotors.size, rounds)
-  prove every cup in 0..machine.cups.size {
-    is_in_round(machine.cups[cup], machine.design.proportions.parts[cup], rounds)
+  exits_are_in_round(design, run, run.rotors.size, rounds)
+  prove every cup in 0..run.cups.size {
+    is_in_round(run.cups[cup], design.proportions.parts[cup], rounds)
   } by {
-    place_is_in_round(machine.design.exits, machine.exit_uses, cup_place(cup), rounds)
+    place_is_in_round(design.exits, run.exit_uses, cup_place(cup), rounds)
   }
 }
 
@@ -79,38 +158,175 @@ proof fn total_is_in_round(cups: [Int], parts: [Part], rounds: Int) {
   }
 }
 
-proof fn cups_are_fair(machine: Machine) {
-  claim is_fair(machine.cups, machine.design.proportions)
+proof fn cups_are_fair(design: Design, run: Rolled) {
+  require run.is_balanced(design, 0), passes(run.exit_uses, 0) >= 0
+  claim is_fair(run.cups, design.proportions)
 
-  rounds = machine.launches() / machine.design.round
-  cups_are_in_round(machine, rounds)
-  total_is_in_round(machine.cups, machine.design.proportions.parts, rounds)
+  rounds = passes(run.exit_uses, 0) / design.round
+  cups_are_in_round(design, run, rounds)
+  total_is_in_round(run.cups, design.proportions.parts, rounds)
 }
 
 // Each whole round of launches delivers something, which is why a marble can't circle forever.
-proof fn launches_are_bounded(machine: Machine) {
-  claim machine.launches() < (machine.cups.sum() + 1) * machine.design.round
+proof fn launches_are_bounded(design: Design, launches: Int) {
+  require launches >= 0
+  claim launches < (rolled(design, launches).landings.size + 1) * design.round
 
-  rounds = machine.launches() / machine.design.round
-  cups_are_in_round(machine, rounds)
+  rounds = launches / design.round
+  stays_balanced(design, launches)
+  cups_are_in_round(design, rolled(design, launches), rounds)
 
   // The cups hold at least the total for each whole round, and the total is at least 1.
-  total_is_in_round(machine.cups, machine.design.proportions.parts, rounds)
+  total_is_in_round(rolled(design, launches).cups, design.proportions.parts, rounds)
 }
 
-proof fn whole_rounds_keep_it_fair(
-  before: [Int],
-  after: [Int],
-  proportions: Proportions,
-  rounds: Int,
-) {
-  require is_fair(before, proportions), before.sum() >= 0, rounds >= 0, after.size == before.size
-  require every cup in 0..before.size {
-    after[cup] == before[cup] + rounds * proportions.parts[cup]
+// One run is just some whole rounds ahead of another, and those rounds had these landings.
+spec fn Rolled.is_ahead_of(self, other: Rolled, design: Design, rounds: Int, first: [Int]) -> Bool {
+  @fits(design)
+    and other.fits(design)
+    and @rotors == other.rotors
+    and @landings == first + other.landings
+    and (every at in 0..@exit_uses.size {
+      @exit_uses[at] == other.exit_uses[at] + rounds * design.exits[at].share
+    })
+    and every cup in 0..@cups.size {
+      @cups[cup] == other.cups[cup] + rounds * design.proportions.parts[cup]
+    }
+}
+
+// Whole rounds leave every rotor where it began, and give each exit and each cup just its share.
+proof fn whole_rounds_are_exact(design: Design, rounds: Int) {
+  require rounds >= 0
+
+  spec run = rolled(design, rounds * design.round)
+  claim run.is_ahead_of(rolled(design, 0), design, rounds, run.landings)
+  claim run.landings.size == rounds * design.proportions.total
+
+  unfold rolled(design, 0)
+  stays_balanced(design, rounds * design.round)
+  exits_are_in_round(design, run, run.rotors.size, rounds)
+  exits_are_in_round(design, run, run.rotors.size, rounds - 1)
+  cups_are_in_round(design, run, rounds)
+  cups_are_in_round(design, run, rounds - 1)
+  total_is_in_round(run.cups, design.proportions.parts, rounds)
+  total_is_in_round(run.cups, design.proportions.parts, rounds - 1)
+  prove every at in 0..run.exit_uses.size { run.exit_uses[at] == rounds * design.exits[at].share }
+  prove every junction in 0..run.rotors.size {
+    run.exit_uses[4 * junction] == run.exit_uses[4 * junction + 3] and run.rotors[junction] == 0
   }
+}
 
-  claim after.sum() == before.sum() + rounds * proportions.total
-  claim is_fair(after, proportions)
+proof fn rounds_go_alike(design: Design, rounds: Int, launches: Int) {
+  require rounds >= 0, launches >= 0
+  decreases launches
 
-  prove after.sum() / proportions.total == before.sum() / proportions.total + rounds
+  spec first = rolled(design, rounds * design.round).landings
+  claim rolled(design, launches + rounds * design.round)
+    .is_ahead_of(rolled(design, launches), design, rounds, first)
+
+  if launches == 0 {
+    whole_rounds_are_exact(design, rounds)
+  } else {
+    rounds_go_alike(design, rounds, launches - 1)
+    unfold rolled(design, launches)
+    unfold rolled(design, launches + rounds * design.round)
+    marbles_go_alike(
+      design,
+      rolled(design, launches - 1 + rounds * design.round),
+      rolled(design, launches - 1),
+      0,
+      rounds,
+      first,
+    )
+  }
+}
+
+proof fn marbles_go_alike(
+  design: Design,
+  later: Rolled,
+  sooner: Rolled,
+  junction: Int,
+  rounds: Int,
+  first: [Int],
+) {
+  require later.is_ahead_of(sooner, design, rounds, first), 0 <= junction < sooner.rotors.size
+  decreases sooner.rotors.size - junction
+  claim later.roll_from(junction, design)
+    .is_ahead_of(sooner.roll_from(junction, design), design, rounds, first)
+
+  if design.exits[4 * junction + sooner.rotors[junction]].route is :junction(next) {
+    marbles_go_alike(design, later.passing(junction), sooner.passing(junction), next, rounds, first)
+  }
+}
+
+proof fn rolling_only_adds_landings(design: Design, run: Rolled, junction: Int) {
+  require run.fits(design), 0 <= junction < run.rotors.size
+  decreases run.rotors.size - junction
+  claim run.landings.is_prefix_of(run.roll_from(junction, design).landings)
+
+  if design.exits[4 * junction + run.rotors[junction]].route is :junction(next) {
+    rolling_only_adds_landings(design, run.passing(junction), next)
+  }
+}
+
+proof fn landings_are_kept(design: Design, sooner: Int, later: Int) {
+  require 0 <= sooner <= later
+  decreases later
+  claim rolled(design, sooner).landings.is_prefix_of(rolled(design, later).landings)
+
+  if sooner < later {
+    landings_are_kept(design, sooner, later - 1)
+    unfold rolled(design, later)
+    rolling_only_adds_landings(design, rolled(design, later - 1), 0)
+  }
+}
+
+// A round leaves every cup with just its share, so each stray is the one from a round before.
+proof fn strays_repeat(design: Design, launches: Int, time: Int) {
+  spec run = rolled(design, launches).landings
+  spec total = design.proportions.total
+
+  require launches >= 0, total <= time <= run.size
+
+  claim stray_of(run[..time], design.proportions)
+    == stray_of(run[..time - total], design.proportions)
+
+  first = rolled(design, design.round).landings
+  whole_rounds_are_exact(design, 1)
+  stays_balanced(design, design.round)
+  unfold rolled(design, 0)
+  rounds_go_alike(design, 1, launches)
+  landings_are_kept(design, launches, launches + design.round)
+  prove run[..time] == first + run[..time - total]
+  surpluses_add_up(first, run[..time - total], design.proportions)
+  prove every cup in 0..design.proportions.parts.size {
+    surplus_of(first, cup, design.proportions) == 0
+  }
+}
+
+proof fn first_round_strays_furthest(
+  design: Design,
+  seen_launches: Int,
+  launches: Int,
+  delivered: Int,
+) {
+  spec seen = rolled(design, seen_launches).landings
+  spec run = rolled(design, launches).landings
+  spec total = design.proportions.total
+
+  require seen_launches >= 0, launches >= 0, seen.size == min(total, run.size)
+  decreases delivered
+
+  claim furthest_by(run, delivered, design.proportions)
+    == furthest_by(seen, delivered, design.proportions)
+
+  landings_are_kept(design, min(seen_launches, launches), max(seen_launches, launches))
+  prove seen.is_prefix_of(run)
+  if delivered > 0 {
+    first_round_strays_furthest(design, seen_launches, launches, delivered - 1)
+    if total < delivered <= run.size {
+      strays_repeat(design, launches, delivered)
+      stray_counts(run[..delivered - total], run, delivered - 1, design.proportions)
+    }
+  }
 }

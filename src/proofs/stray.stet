@@ -68,3 +68,22 @@ proof fn one_cup_is_enough(was: Meter, now: Meter, cup: Int) {
   stray_counts(before, landings, now.delivered, p)
   stray_counts(landings, landings, now.delivered, p)
 }
+
+// Readings that miss nothing and make nothing up are exact.
+pub proof fn readings_are_exact(
+  blank: [Reading],
+  readings: [Reading],
+  run: [Int],
+  marbles: Int,
+  proportions: Proportions,
+) {
+  require are_blank(blank, marbles), are_updated(blank, readings, run, proportions)
+  require show_all(readings, run, 0, proportions)
+  claim span(readings, marbles) and are_exact(readings, run, proportions)
+
+  prove every at in 0..readings.size {
+    furthest_by(run, readings[at].delivered, proportions) <= readings[at].furthest
+  } by {
+    furthest_is_at_most(run, readings[at].delivered, readings[at].furthest, proportions)
+  }
+}
