@@ -32,11 +32,32 @@ fn split_mix(seed: u64, index: u64) -> u64 {
   mixed ^ (mixed >> 31)
 }
 
+// Claims take the launches one step at a time, with no skipping.
+pub spec fn Flips.after(self, launches: Int) -> Flips {
+  if launches <= 0 { self } else { @after(launches - 1).stepped() }
+}
+
+pub spec fn Flips.at(self, launch: Int) -> u64 {
+  opaque
+
+  @after(launch).scrambled() *% 9
+}
+
+pub proof fn steps_add_up(flips: Flips, first: Int, more: Int) {
+  require first >= 0, more >= 0
+  claim flips.after(first + more) == flips.after(first).after(more)
+  claim flips.at(first + more) == flips.after(first).at(more)
+}
+
 pub inline fn Flips.next(edit self) -> u64 {
-  flips = (@s1 *% 5).rotate_left(7) *% 9
+  claim result == (old self).at(0) and self == (old self).after(1)
+
+  flips = @scrambled() *% 9
   self = @stepped()
   flips
 }
+
+inline fn Flips.scrambled(self) -> u64 { (@s1 *% 5).rotate_left(7) }
 
 inline fn Flips.stepped(self) -> Flips {
   mixed = @s1 ^ @s3
