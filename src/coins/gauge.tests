@@ -26,7 +26,7 @@ test "no cup passes the ceiling, which is at most a block away" (
       for landing in landings { landed[Int(landing) % parts.size][k] += 1 }
     }
 
-    gauge.check(landed, List.filled_by(parts.size, cup => List.filled(1, u16(cup))))
+    gauge.check(landed, List.filled_by(parts.size, cup => List.filled(1, u16(cup))), proof_only([]))
   }
 
   (first_lane, end_lane) = each((0, 8), (0, 1), (5, 6))
@@ -44,7 +44,9 @@ test "no cup passes the ceiling, which is at most a block away" (
   }
 
   stretch = gauge.stretch(first_lane, end_lane)
-  expect ever <= start.ceiling_in(stretch, proportions) <= ever + 2 * proportions.total
-  expect start.advance(stretch, proportions) == plain_stray(plain, proportions)
+  ceiling = start.ceiling_in(stretch, proportions, proof_only([]))
+  stray = start.advance(stretch, proportions, proof_only([]))
+  expect ever <= ceiling <= ever + 2 * proportions.total
+  expect stray == plain_stray(plain, proportions)
   expect start == plain
 }

@@ -19,13 +19,13 @@ pub fn append(
   edit position: Position,
   edit readings: [Reading],
 ) -> Suspect? {
-  ceiling = position.ceiling_in(stretch, proportions)
+  ceiling = position.ceiling_in(stretch, proportions, proof_only([]))
   var suspect: Suspect? = none
   if would_matter(ceiling, position, readings) {
     suspect = Suspect { flips, order, start: position, ceiling }
   }
 
-  stray = position.advance(stretch, proportions)
+  stray = position.advance(stretch, proportions, proof_only([]))
   note(edit readings, position.delivered, stray)
   suspect
 }

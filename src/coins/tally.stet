@@ -62,10 +62,11 @@ pub fn Tally.is_worth_a_chunk(self, order: Int) -> Bool { order >= @shortest_blo
 pub simd fn Tally.count(self, chunk: Chunk) -> (Gauge, List<Counts>) {
   simd512.enable()
   var gauge = Gauge(@outlets.design.proportions)
+  lanes: ProofOnly<List<List<Int>>> = proof_only([])
   counts = match @method {
-    :by_table => count_by_table(@outlets, chunk, so_far => gauge.check(so_far, @by_cup))
-    :by_path(paths) => paths.count(chunk, so_far => gauge.check(so_far, @by_cup))
-    :by_plane(planes) => planes.count(chunk, so_far => gauge.check(so_far, @by_cup))
+    :by_table => count_by_table(@outlets, chunk, so_far => gauge.check(so_far, @by_cup, lanes))
+    :by_path(paths) => paths.count(chunk, so_far => gauge.check(so_far, @by_cup, lanes))
+    :by_plane(planes) => planes.count(chunk, so_far => gauge.check(so_far, @by_cup, lanes))
   }
 
   (gauge, counts)

@@ -1,0 +1,131 @@
+// Why a gauge's limits hold between its checks.
+part of gauge
+
+spec fn landed_below(landings: [Int], end_cup: Int) -> Int {
+  landings.count(cup => 0 <= cup < end_cup)
+}
+
+proof fn one_more_cup(landings: [Int], cup: Int) {
+  require cup >= 0
+  claim landed_below(landings, cup + 1) == landed_below(landings, cup) + landings.count_of(cup)
+}
+
+// Between two checks, a cup has had at most all its own marbles and none of the others', or the
+// other way around.
+proof fn order_is_at_worst_this(
+  was: [Int],
+  now: [Int],
+  cup: Int,
+  low: Int,
+  high: Int,
+  lowest: Int,
+  highest: Int,
+  proportions: Proportions,
+) {
+  require 0 <= cup < proportions.parts.size, was.is_prefix_of(now)
+  require stays_between(low, high, was, cup, proportions)
+
+  spec part = proportions.parts[cup]
+  spec rest = proportions.total - part
+
+  require highest == now.count_of(cup) * rest - (was.size - was.count_of(cup)) * part
+  require lowest == was.count_of(cup) * rest - (now.size - now.count_of(cup)) * part
+
+  claim stays_between(min(low, lowest), max(high, highest), now, cup, proportions)
+
+  unfold stays_between(low, high, was, cup, proportions)
+  unfold stays_between(min(low, lowest), max(high, highest), now, cup, proportions)
+  prove rest >= 0
+  prove every time in 0..=was.size { now[..time] == was[..time] }
+  prove every time in was.size..=now.size {
+    lowest <= surplus_of(now[..time], cup, proportions) <= highest
+  } by {
+    counts_grow(was, now[..time], cup)
+    counts_grow(now[..time], now, cup)
+    own = now[..time].count_of(cup)
+    prove was.count_of(cup) * rest <= own * rest <= now.count_of(cup) * rest
+    prove (was.size - was.count_of(cup)) * part
+      <= (time - own) * part
+      <= (now.size - now.count_of(cup)) * part
+  }
+}
+
+proof fn counts_grow(start: [Int], run: [Int], cup: Int) {
+  require start.is_prefix_of(run)
+  claim 0 <= run.count_of(cup) - start.count_of(cup) <= run.size - start.size
+
+  prove run == start + run[start.size..]
+}
+
+proof fn swings_join(
+  first: [Int],
+  second: [Int],
+  cup: Int,
+  low: Int,
+  high: Int,
+  next_low: Int,
+  next_high: Int,
+  proportions: Proportions,
+) {
+  require 0 <= cup < proportions.parts.size
+  require stays_between(low, high, first, cup, proportions)
+  require stays_between(next_low, next_high, second, cup, proportions)
+
+  spec start = surplus_of(first, cup, proportions)
+  claim stays_between(
+    min(low, start + next_low),
+    max(high, start + next_high),
+    first + second,
+    cup,
+    proportions,
+  )
+
+  unfold stays_between(low, high, first, cup, proportions)
+  unfold stays_between(next_low, next_high, second, cup, proportions)
+  unfold stays_between(
+    min(low, start + next_low),
+    max(high, start + next_high),
+    first + second,
+    cup,
+    proportions,
+  )
+  prove every time in 0..=first.size { (first + second)[..time] == first[..time] }
+  prove every time in first.size..=first.size + second.size {
+    start + next_low <= surplus_of((first + second)[..time], cup, proportions) <= start + next_high
+  } by {
+    prove (first + second)[..time] == first + second[..time - first.size]
+    surpluses_add_up(first, second[..time - first.size], proportions)
+  }
+}
+
+proof fn none_passes_the_ceiling(
+  run: [Int],
+  start: Int,
+  time: Int,
+  stretch: Stretch,
+  ceiling: Int,
+  proportions: Proportions,
+) {
+  require 0 <= start <= time <= run.size, stretch.describes(run[start..], proportions), ceiling >= 0
+  require every cup, swing in stretch.swings {
+    swing.high <= ceiling - surplus_of(run[..start], cup, proportions)
+      and swing.low >= -ceiling - surplus_of(run[..start], cup, proportions)
+  }
+
+  claim stray_of(run[..time], proportions) <= ceiling
+
+  since = run[start..][..time - start]
+  prove run[..time] == run[..start] + since
+  surpluses_add_up(run[..start], since, proportions)
+  prove every cup in 0..proportions.parts.size {
+    -ceiling <= surplus_of(run[..time], cup, proportions) <= ceiling
+  } by {
+    unfold stays_between(
+      stretch.swings[cup].low,
+      stretch.swings[cup].high,
+      run[start..],
+      cup,
+      proportions,
+    )
+  }
+}
