@@ -95,8 +95,15 @@ pub inline fn Lanes.lane(self, k: Int) -> Flips {
   Flips { s0: @s0[k], s1: @s1[k], next_s1: @next_s1[k], s3: @s3[k] }
 }
 
+pub spec fn Lanes.are_after(self, launches: Int, starts: Lanes) -> Bool {
+  every k in 0..lane_count { @lane(k) == starts.lane(k).after(launches) }
+}
+
 // Takes one launch's flips from each lane.
 pub inline fn Lanes.next(edit self) -> Row {
+  claim @are_after(1, old self)
+    and every k in 0..lane_count { result[k] == (old self).lane(k).at(0) }
+
   var row = [u64(0); lane_count]
   for k in 0..lane_count {
     var flips = @lane(k)

@@ -6,7 +6,8 @@
 // the path less an offset, and both depend only on the outlet's level. That's a straight line for
 // each level, each steeper than the last, and the right one for a path is the highest.
 import ../design { Design }
-import ./chunk { Chunk, Counts }
+import ./buckets { Checker }
+import ./chunk { Counts }
 import ./flips { Lanes, lane_count }
 import ./outlets { Outlets }
 
@@ -76,12 +77,12 @@ pub fn Paths.bucket_outlets(self, outlets: Outlets) -> List<u16> {
 }
 
 // The invariants prove that no count is out of range or overflows, which leaves no guard to run.
-pub inline fn Paths.count(self, chunk: Chunk, after_block: fn([Counts])) -> List<Counts> {
-  var lanes = chunk.lanes(), counts = List.filled(@bucket_count(), [u16(0); lane_count])
+pub inline fn Paths.count(self, edit lanes: Lanes, edit checker: Checker) -> List<Counts> {
+  var counts = List.filled(@bucket_count(), [u16(0); lane_count])
 
   // Buckets are worked out a few rows ahead, so that the vector units are busy while others count.
   var ahead = [u16(0); rows_ahead * row_size]
-  for row in 0..chunk.steps() / steps_per_row + rows_ahead {
+  for row in 0..checker.chunk.steps() / steps_per_row + rows_ahead {
     invariant every at in 0..ahead.size { ahead[at] < counts.size }
     invariant every bucket in 0..counts.size {
       every lane in 0..lane_count { counts[bucket][lane] <= steps_per_row * row }
@@ -100,7 +101,7 @@ pub inline fn Paths.count(self, chunk: Chunk, after_block: fn([Counts])) -> List
         counts[ahead[first + steps_per_row * k + step]][k] += 1
       }
 
-      if chunk.ends_block(steps_per_row * (row - rows_ahead + 1)) { after_block(counts) }
+      checker.after_steps(steps_per_row * (row - rows_ahead + 1), counts)
     }
 
     flips = next_flips(edit lanes)

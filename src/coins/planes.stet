@@ -4,7 +4,8 @@
 // that reach its junction and make its turn, which is the `and` of two planes.
 import cpu/simd512
 import ../design { Design }
-import ./chunk { Chunk, Counts }
+import ./buckets { Checker }
+import ./chunk { Counts }
 import ./flips { Lanes, Row, lane_count }
 
 // The time grows with the number of junctions. Past this many, it's quicker to count by paths.
@@ -49,11 +50,11 @@ pub fn Planes.of(design: Design) -> Planes? {
   Planes { levels: design.levels(), into_junctions, into_buckets, bucket_outlets }
 }
 
-pub inline fn Planes.count(self, chunk: Chunk, after_block: fn([Counts])) -> List<Counts> {
-  var lanes = chunk.lanes(), counts = List.filled(@into_buckets.size, [u16(0); lane_count])
+pub inline fn Planes.count(self, edit lanes: Lanes, edit checker: Checker) -> List<Counts> {
+  var counts = List.filled(@into_buckets.size, [u16(0); lane_count])
   var turns = [[[u64(0); lane_count]; group_size]; 4 * max_levels]
   var arrivals = [[[u64.max_value(); lane_count]; group_size]; max_junctions]
-  for done in 0..chunk.steps() / group_steps {
+  for done in 0..checker.chunk.steps() / group_steps {
     invariant every bucket in 0..counts.size {
       every lane in 0..lane_count { counts[bucket][lane] <= group_steps * done }
     }
@@ -75,7 +76,7 @@ pub inline fn Planes.count(self, chunk: Chunk, after_block: fn([Counts])) -> Lis
       counts[bucket] = plus_both(counts[bucket], arrivals[way.junction], turns[way.turn])
     }
 
-    if chunk.ends_block(group_steps * (done + 1)) { after_block(counts) }
+    checker.after_steps(group_steps * (done + 1), counts)
   }
 
   counts

@@ -46,7 +46,7 @@ pub fn run(tally: Tally, marbles: Marbles, seed: u64, pace: Pace = Pace {}) -> S
   var slots = List<Slot>(), suspects = List<Suspect>()
   while marbles - survey.position.delivered >= lane_count << pace.min_order {
     chunks = survey.plan_wave(tally, marbles, pace)
-    slots.grow_to(chunks.size, Slot.empty(design.cup_count(), tally.bucket_outlets.size))
+    slots.grow_to(chunks.size, Slot.empty(design.cup_count(), tally.buckets.outlets.size))
     slots[..chunks.size].parallel_each((at, edit slot) => slot.fill(tally, chunks[at]))
     for at, chunk in chunks {
       stretch = slots[at].stretch
@@ -69,7 +69,7 @@ pub fn run(tally: Tally, marbles: Marbles, seed: u64, pace: Pace = Pace {}) -> S
 
   settle(suspects, tally, edit survey.readings)
   for slot in slots {
-    for bucket, outlet in tally.bucket_outlets {
+    for bucket, outlet in tally.buckets.outlets {
       survey.outlet_uses[outlet] += slot.buckets[bucket]
     }
   }
@@ -83,7 +83,7 @@ fn Survey.plan_wave(edit self, tally: Tally, marbles: Marbles, pace: Pace) -> Li
   left = marbles - @position.delivered
   wanted = min(@position.delivered / 4, left / 8) / lane_count
   order = ChunkOrder((wanted.bit_width() - 1).clamp(pace.min_order, max_chunk_order))
-  room = max(buckets_per_wave / tally.bucket_outlets.size, min_chunks_per_wave)
+  room = max(buckets_per_wave / tally.buckets.outlets.size, min_chunks_per_wave)
   count = min(left / (lane_count << order), min(room, pace.max_chunks_per_wave))
 
   var chunks = List<Chunk>()

@@ -1,14 +1,14 @@
 // Counts where a chunk of launches go, in all its lanes at once.
 import cpu/simd512
+import ./buckets { Buckets, Checker, are_uses, have_one_each, uses_add_up, uses_of }
 import ./chunk { Chunk, ChunkOrder, Counts }
-import ./flips { Flips, lane_count, lane_order, min_order }
+import ./flips { Flips, Lanes, lane_count, lane_order, min_order, steps_add_up }
 import ./gauge { Gauge }
 import ./outlets { Outlets }
 import ./paths { Paths }
 import ./planes { Planes }
 import ../design { Design }
 
-// A method counts launches in buckets. All the launches in a bucket have the same outlet.
 type Method = by_table | by_path(Paths) | by_plane(Planes)
 
 fn fastest_method(design: Design) -> Method {
@@ -17,12 +17,8 @@ fn fastest_method(design: Design) -> Method {
   :by_table
 }
 
-pub type Tally {
-  pub readonly outlets: read Outlets,
-  method: Method,
-  pub readonly bucket_outlets: List<u16>,
-  by_cup: List<List<u16>>,  // The buckets that lead to each cup.
-}
+pub type Tally { pub readonly outlets: read Outlets, method: Method, pub readonly buckets: Buckets }
+  claim @buckets.design == @outlets.design and if @method is :by_table { has_every_exit(@buckets) }
 
 pub fn Tally.new(outlets: Outlets) -> Tally {
   Tally.with_method(outlets, fastest_method(outlets.design))
@@ -36,12 +32,7 @@ fn Tally.with_method(outlets: Outlets, take method: Method) -> Tally {
     :by_plane(planes) => planes.bucket_outlets
   }
 
-  var by_cup = List.filled(design.cup_count(), List<u16>())
-  for bucket, outlet in bucket_outlets {
-    if design.exits[outlet].route is :cup(cup) { by_cup[cup].push(u16(bucket)) }
-  }
-
-  Tally { outlets, method, bucket_outlets, by_cup }
+  Tally { outlets, method, buckets: Buckets(design, bucket_outlets) }
 }
 
 // A check takes time for each bucket, but long blocks give loose ceilings, and so more suspects.
@@ -51,7 +42,7 @@ pub fn Tally.chunk(self, start: Flips, order: ChunkOrder) -> Chunk {
   Chunk { start, order, block_order: min(block_order, min(order, @longest_block())) }
 }
 
-fn Tally.longest_block(self) -> Int { (@bucket_outlets.size.bit_width() + 2).clamp(9, 13) }
+fn Tally.longest_block(self) -> Int { (@buckets.outlets.size.bit_width() + 2).clamp(9, 13) }
 
 fn Tally.shortest_block(self) -> Int { max(@longest_block() - lane_order, min_order) }
 
@@ -61,28 +52,58 @@ pub fn Tally.is_worth_a_chunk(self, order: Int) -> Bool { order >= @shortest_blo
 // Returns the gauge, and how many launches each lane put in each bucket.
 pub simd fn Tally.count(self, chunk: Chunk) -> (Gauge, List<Counts>) {
   simd512.enable()
-  var gauge = Gauge(@outlets.design.proportions)
-  lanes: ProofOnly<List<List<Int>>> = proof_only([])
+  var lanes = chunk.lanes()
+  var checker = Checker(@buckets, chunk, proof_only(lanes))
   counts = match @method {
-    :by_table => count_by_table(@outlets, chunk, so_far => gauge.check(so_far, @by_cup, lanes))
-    :by_path(paths) => paths.count(chunk, so_far => gauge.check(so_far, @by_cup, lanes))
-    :by_plane(planes) => planes.count(chunk, so_far => gauge.check(so_far, @by_cup, lanes))
+    :by_table => count_by_table(@outlets, edit lanes, edit checker)
+    :by_path(paths) => paths.count(edit lanes, edit checker)
+    :by_plane(planes) => planes.count(edit lanes, edit checker)
   }
 
-  (gauge, counts)
+  (checker.gauge, counts)
 }
 
 // This suits any design. Each exit has a bucket.
 inline fn count_by_table(
   outlets: Outlets,
-  chunk: Chunk,
-  after_block: fn([Counts]),
+  edit lanes: Lanes,
+  edit checker: Checker,
 ) -> List<Counts> {
-  var lanes = chunk.lanes(), counts = List.filled(outlets.design.exits.size, [u16(0); lane_count])
-  for step in 1..=chunk.steps() {
-    for k, flips in lanes.next() { counts[outlets.find(flips)][k] += 1 }
-    if chunk.ends_block(step) { after_block(counts) }
+  proved require checker.steps_done == 0 and checker.starts == lanes
+  proved require checker.buckets.design == outlets.design and has_every_exit(checker.buckets)
+  claim checker.is_at(checker.chunk.steps(), old checker)
+    and lanes.are_after(checker.chunk.steps(), old lanes)
+
+  spec exits = checker.buckets.outlets
+  var counts = List.filled(outlets.design.exits.size, [u16(0); lane_count])
+  for done in 0..checker.chunk.steps() {
+    invariant checker.is_at(done, old checker) and lanes.are_after(done, old lanes)
+    invariant are_uses(counts, exits, outlets.design, old lanes, done)
+
+    row = lanes.next()
+    prove every k in 0..lane_count { row[k] == (old lanes).lane(k).at(done) } by {
+      steps_add_up((old lanes).lane(k), done, 0)
+    }
+
+    for k, flips in row {
+      invariant counts.size == exits.size and every exit in 0..counts.size {
+        every lane in 0..lane_count {
+          counts[exit][lane]
+            == uses_of(exit, outlets.design, (old lanes).lane(lane), done + Int(lane < k))
+        }
+      }
+
+      counts[outlets.find(flips)][k] += 1
+    }
+
+    proof uses_add_up(checker.buckets, counts, old lanes, done + 1)
+    checker.after_steps(done + 1, counts)
   }
 
   counts
+}
+
+spec fn has_every_exit(buckets: Buckets) -> Bool {
+  buckets.outlets.size == buckets.design.exits.size
+    and every exit, outlet in buckets.outlets { outlet == exit }
 }

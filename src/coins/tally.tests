@@ -3,7 +3,7 @@ import ./flips { Flips }
 
 fn uses_by_lane(tally: Tally, counts: [Counts]) -> List<Counts> {
   var uses = List.filled(tally.outlets.design.exits.size, [u16(0); lane_count])
-  for bucket, outlet in tally.bucket_outlets {
+  for bucket, outlet in tally.buckets.outlets {
     for k in 0..lane_count { uses[outlet][k] += counts[bucket][k] }
   }
 
