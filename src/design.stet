@@ -71,6 +71,31 @@ pub spec fn forms_a_tree(exits: [Exit]) -> Bool {
   every junction in 1..exits.size / 4 { ways_into(exits, junction) == 1 }
 }
 
+// The exit that leads to a junction below the top.
+pub spec fn Design.way_into(self, junction: Int) -> Int {
+  opaque
+
+  require 1 <= junction < @exits.size / 4
+  claim 0 <= result < 4 * junction and @exits[result].share == 4 * @exits[4 * junction].share
+  claim every at, exit in @exits { (place(exit.route) == junction) == (at == result) }
+
+  found = @exits.find_where(exit => place(exit.route) == junction) else 0
+  proof the_only_way(@exits, junction, found)
+  found
+}
+
+proof fn the_only_way(exits: [Exit], to: Int, way: Int) {
+  require ways_into(exits, to) == 1, 0 <= way < exits.size, place(exits[way].route) == to
+  claim every at, exit in exits {
+    if place(exit.route) == to { at == way }
+  }
+
+  claim share_into(exits, to) == exits[way].share
+
+  prove ways_into(exits.without(way), to) == 0
+  prove share_into(exits.without(way), to) == 0
+}
+
 pub spec fn ways_into(exits: [Exit], to: Int) -> Int {
   exits.count(exit => place(exit.route) == to)
 }

@@ -3,6 +3,8 @@
 // The generator, xoshiro256**, is written out here because the library's can't skip ahead. Its
 // step is linear in the bits of its state. So the state after n steps is an exclusive or of some of
 // the next 256 states, and the remainder of x^n by the step's polynomial says which.
+part proofs/flips
+
 import cpu/simd512
 
 pub const lane_order = 3
@@ -40,13 +42,14 @@ pub spec fn Flips.after(self, launches: Int) -> Flips {
 pub spec fn Flips.at(self, launch: Int) -> u64 {
   opaque
 
-  @after(launch).scrambled() *% 9
+  @scrambled_at(launch) *% 9
 }
 
-pub proof fn steps_add_up(flips: Flips, first: Int, more: Int) {
-  require first >= 0, more >= 0
-  claim flips.after(first + more) == flips.after(first).after(more)
-  claim flips.at(first + more) == flips.after(first).at(more)
+// The generator's last step multiplies this by 9.
+pub spec fn Flips.scrambled_at(self, launch: Int) -> u64 {
+  opaque
+
+  @after(launch).scrambled()
 }
 
 pub inline fn Flips.next(edit self) -> u64 {
@@ -116,12 +119,25 @@ pub inline fn Lanes.next(edit self) -> Row {
 
 // Takes 64 / width launches from each lane, and packs the low `width` bits of each into a word. It
 // leaves out the generator's last step, so each field has still to be multiplied by 9.
-pub inline fn Lanes.next_packed(edit self, width: Int) -> Row {
+pub inline fn Lanes.next_packed<width>(edit self) -> Row {
+  claim @are_after(64 / width, old self)
+  claim every k in 0..lane_count { is_packed(result[k], width, 64 / width, (old self).lane(k)) }
+
   var packed = [u64(0); lane_count]
   for field in 0..64 / width {
+    invariant @are_after(field, old self)
+    invariant every k in 0..lane_count { is_packed(packed[k], width, field, (old self).lane(k)) }
+
+    spec before = packed
     mask = ((u64(1) << width) - 1) << (width * field)
     for k in 0..lane_count {
       packed[k] |= ((@s1[k] <<% 2) +% @s1[k]).rotate_left((7 + width * field) % 64) & mask
+    }
+
+    prove every k in 0..lane_count {
+      is_packed(packed[k], width, field + 1, (old self).lane(k))
+    } by {
+      one_more_field(before[k], packed[k], width, field, (old self).lane(k))
     }
 
     _ = @next()
@@ -129,6 +145,18 @@ pub inline fn Lanes.next_packed(edit self, width: Int) -> Row {
 
   packed
 }
+
+// The word has the low `width` bits of each of this many launches in turn, and nothing above them.
+pub spec fn is_packed(word: u64, width: Int, launches: Int, flips: Flips) -> Bool {
+  require width > 0
+
+  every place in 0..64 {
+    has_bit(word, place)
+      == (place / width < launches and has_bit(flips.scrambled_at(place / width), place % width))
+  }
+}
+
+pub spec fn has_bit(word: u64, place: Int) -> Bool { 0 <= place < 64 and (word >> place) & 1 == 1 }
 
 // A bit for each power of x below 256, lowest first. Adding is exclusive or.
 type Polynomial = [u64; 4]

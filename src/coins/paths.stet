@@ -5,10 +5,13 @@
 // outlet. Paths share a bucket if they agree as far as their outlet. So the bucket is a shift of
 // the path less an offset, and both depend only on the outlet's level. That's a straight line for
 // each level, each steeper than the last, and the right one for a path is the highest.
+part proofs/paths
+
 import ../design { Design }
-import ./buckets { Checker }
+import ./buckets { Buckets, Checker, trails_add_up }
 import ./chunk { Counts }
-import ./flips { Lanes, lane_count }
+import ./flips { Flips, Lanes, has_bit, is_packed, lane_count, steps_add_up }
+import ./model { low_flips_decide, outlet_of }
 import ./outlets { Outlets }
 
 const max_levels = 8
@@ -30,7 +33,9 @@ pub type Paths { offsets: [u16; 5] }
 
 // Returns none if the design is too deep.
 pub fn Paths.of(design: Design) -> Paths? {
-  if design.levels() > max_levels { return none }
+  claim (result is none) == (design.round > 65_536)
+
+  if design.round > 1 << (2 * max_levels) { return none }
   var offsets = [u16(0); 5]
   for line in 1..lines.size {
     // The paths that have ended by the line before would take more buckets on this one.
@@ -62,7 +67,42 @@ inline fn Paths.bucket(self, path: u16) -> u16 {
   max(max(above, sixth), max(seventh, eighth))
 }
 
+// Every launch's bucket has that launch's outlet.
+pub spec fn Paths.lead_to(self, outlets: [u16], design: Design) -> Bool {
+  design.round <= 65_536 and outlets.size == @bucket_count() and every flips in 0..65_536 {
+    outlets[@bucket_for(u16(flips))] == outlet_of(design, u64(flips))
+  }
+}
+
+spec fn Paths.bucket_for(self, flips: u16) -> Int {
+  opaque
+
+  claim 0 <= result < @bucket_count()
+
+  @bucket(reverse_turns(flips))
+}
+
+// That the lines are right isn't proved, so this checks every path.
 pub fn Paths.bucket_outlets(self, outlets: Outlets) -> List<u16> {
+  claim if outlets.design.round <= 65_536 { @lead_to(result, outlets.design) }
+
+  found = @follow_lines(outlets)
+  if found.size != @bucket_count() { panic("every bucket has an outlet") }
+  for flips in 0..65_536 {
+    invariant every done in 0..flips {
+      found[@bucket_for(u16(done))] == outlet_of(outlets.design, u64(done))
+    }
+
+    proof unfold @bucket_for(u16(flips))
+    if found[@bucket(reverse_turns(u16(flips)))] != outlets.find(u64(flips)) {
+      panic("the paths in a bucket have the same outlet")
+    }
+  }
+
+  found
+}
+
+fn Paths.follow_lines(self, outlets: Outlets) -> List<u16> {
   var found = List<u16>()
   for line, offset in @offsets {
     shift = 2 * (max_levels - lines[line])
@@ -76,20 +116,36 @@ pub fn Paths.bucket_outlets(self, outlets: Outlets) -> List<u16> {
   found
 }
 
-// The invariants prove that no count is out of range or overflows, which leaves no guard to run.
+// The first invariants prove that no count is out of range or overflows, which leaves no guard to
+// run.
 pub inline fn Paths.count(self, edit lanes: Lanes, edit checker: Checker) -> List<Counts> {
+  proved require checker.steps_done == 0 and checker.starts == lanes
+  proved require @lead_to(checker.buckets.outlets, checker.buckets.design)
+  claim checker.is_at(checker.chunk.steps(), old checker)
+    and lanes.are_after(checker.chunk.steps(), old lanes)
+
   var counts = List.filled(@bucket_count(), [u16(0); lane_count])
+  rows = checker.chunk.steps() / steps_per_row
+  prove steps_per_row * rows == checker.chunk.steps() and rows >= rows_ahead
 
   // Buckets are worked out a few rows ahead, so that the vector units are busy while others count.
   var ahead = [u16(0); rows_ahead * row_size]
-  for row in 0..checker.chunk.steps() / steps_per_row + rows_ahead {
+  for row in 0..rows + rows_ahead {
     invariant every at in 0..ahead.size { ahead[at] < counts.size }
     invariant every bucket in 0..counts.size {
       every lane in 0..lane_count { counts[bucket][lane] <= steps_per_row * row }
     }
 
+    spec counted = max(row - rows_ahead, 0)
+
+    invariant checker.is_at(steps_per_row * counted, old checker)
+    invariant @have_counted(counts, old lanes, steps_per_row * counted)
+    invariant lanes.are_after(steps_per_row * min(row, rows), old lanes)
+    invariant every waiting in counted..min(row, rows) { @is_waiting(waiting, ahead, old lanes) }
+
     first = row % rows_ahead * row_size
     if row >= rows_ahead {
+      prove @is_waiting(counted, ahead, old lanes)
       for at in 0..row_size {
         invariant every bucket in 0..counts.size {
           every lane in 0..lane_count {
@@ -97,28 +153,92 @@ pub inline fn Paths.count(self, edit lanes: Lanes, edit checker: Checker) -> Lis
           }
         }
 
+        invariant every bucket in 0..counts.size {
+          every lane in 0..lane_count {
+            counts[bucket][lane] == @hits(
+              bucket,
+              (old lanes).lane(lane),
+              steps_per_row * counted + (at + 7 - lane) / 8,
+            )
+          }
+        }
+
         (step, k) = (at / lane_count, at % lane_count)
+        prove ahead[first + steps_per_row * k + step]
+          == @bucket_of((old lanes).lane(k), steps_per_row * counted + step)
         counts[ahead[first + steps_per_row * k + step]][k] += 1
       }
 
+      proof paths_add_up(self, checker.buckets, counts, old lanes, steps_per_row * (counted + 1))
       checker.after_steps(steps_per_row * (row - rows_ahead + 1), counts)
     }
 
-    flips = next_flips(edit lanes)
-    for at in 0..row_size {
-      invariant every other in 0..ahead.size { ahead[other] < counts.size }
-
-      ahead[first + at] = @bucket(reverse_turns(flips[at]))
-    }
+    if row < rows { @work_out(row, edit lanes, edit ahead, checker.starts) }
   }
 
   counts
 }
 
+inline fn Paths.work_out(
+  self,
+  row: Size,
+  edit lanes: Lanes,
+  edit ahead: [u16; rows_ahead * row_size],
+  starts: ProofOnly<Lanes>,
+) {
+  require every at in 0..ahead.size { ahead[at] < @bucket_count() }
+  proved require lanes.are_after(steps_per_row * row, starts)
+  claim every at in 0..ahead.size { ahead[at] < @bucket_count() }
+  claim lanes.are_after(steps_per_row * (row + 1), starts) and @is_waiting(row, ahead, starts)
+  claim every at in 0..ahead.size {
+    at / row_size == row % rows_ahead or ahead[at] == (old ahead)[at]
+  }
+
+  first = row % rows_ahead * row_size
+  flips = next_flips(edit lanes)
+  prove every k in 0..lane_count {
+    lanes.lane(k) == starts.lane(k).after(steps_per_row * (row + 1))
+  } by {
+    steps_add_up(starts.lane(k), steps_per_row * row, steps_per_row)
+  }
+
+  for at in 0..row_size {
+    invariant every other in 0..ahead.size { ahead[other] < @bucket_count() }
+    invariant every other in 0..ahead.size {
+      ahead[other]
+        == if first <= other < first + at {
+          @bucket_for(flips[other - first])
+        } else {
+          (old ahead)[other]
+        }
+    }
+
+    proof unfold @bucket_for(flips[at])
+    ahead[first + at] = @bucket(reverse_turns(flips[at]))
+  }
+
+  prove every at in 0..row_size {
+    ahead[first + at] == @bucket_of(starts.lane(at / 4), steps_per_row * row + at % 4)
+  } by {
+    steps_add_up(starts.lane(at / 4), steps_per_row * row, at % 4)
+  }
+}
+
 // Each lane's four launches come together.
 inline fn next_flips(edit lanes: Lanes) -> [u16; row_size] {
-  packed = lanes.next_packed(16)
+  claim lanes.are_after(steps_per_row, old lanes)
+  claim every at in 0..row_size { result[at] == u16.wrap((old lanes).lane(at / 4).at(at % 4)) }
+
+  packed = lanes.next_packed<16>()
   var flips = [u16(0); row_size]
-  for at in 0..row_size { flips[at] = u16.wrap(packed[at / 4] >> (16 * (at % 4))) *% 9 }
+  for at in 0..row_size {
+    invariant every done in 0..at {
+      flips[done] == u16.wrap((old lanes).lane(done / 4).at(done % 4))
+    }
+
+    proof unpacks(packed[at / 4], at % 4, (old lanes).lane(at / 4))
+    flips[at] = u16.wrap(packed[at / 4] >> (16 * (at % 4))) *% 9
+  }
+
   flips
 }

@@ -125,7 +125,7 @@ simd fn next_turns<width, levels>(
 ) {
   simd512.enable()
   var own = lanes, planes = [[u64(0); lane_count]; width]
-  for at in 0..width { planes[at] = own.next_packed(width) }
+  for at in 0..width { planes[at] = own.next_packed<width>() }
   lanes = own
 
   transpose(edit planes)

@@ -18,13 +18,20 @@ fn fastest_method(design: Design) -> Method {
 }
 
 pub type Tally { pub readonly outlets: read Outlets, method: Method, pub readonly buckets: Buckets }
-  claim @buckets.design == @outlets.design and if @method is :by_table { has_every_exit(@buckets) }
+  claim @buckets.design == @outlets.design and match @method {
+    :by_table => has_every_exit(@buckets)
+    :by_path(paths) => paths.lead_to(@buckets.outlets, @outlets.design)
+    :by_plane(_) => true
+  }
 
 pub fn Tally.new(outlets: Outlets) -> Tally {
   Tally.with_method(outlets, fastest_method(outlets.design))
 }
 
 fn Tally.with_method(outlets: Outlets, take method: Method) -> Tally {
+  proved require if method is :by_path(_) { outlets.design.round <= 65_536 }
+  claim result.outlets == outlets
+
   design = outlets.design
   bucket_outlets = match method {
     :by_table => List.filled_by(design.exits.size, exit => u16(exit))

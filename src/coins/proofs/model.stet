@@ -22,3 +22,37 @@ pub proof fn only_the_turns_matter(design: Design, one: u64, other: u64, levels:
   require levels >= 1, every level in 0..levels { turn_at(one, level) == turn_at(other, level) }
   claim exit_within(design, one, levels) == exit_within(design, other, levels)
 }
+
+// Each level has a quarter of the share of the one above.
+proof fn shares_shrink(design: Design, flips: u64, levels: Int) {
+  require levels >= 1
+
+  spec exit = design.exits[exit_within(design, flips, levels)]
+  claim if exit.route is :junction(_) {
+    exit.share >= 4 and exit.share << (2 * levels) == design.round
+  }
+
+  if levels > 1 {
+    shares_shrink(design, flips, levels - 1)
+    if design.exits[exit_within(design, flips, levels - 1)].route is :junction(above) {
+      prove design.way_into(above) == exit_within(design, flips, levels - 1)
+    }
+  }
+
+  if exit.route is :junction(next) {
+    prove design.way_into(next) == exit_within(design, flips, levels)
+  }
+}
+
+// A design of up to eight levels only uses 16 flips.
+pub proof fn low_flips_decide(design: Design, flips: u64) {
+  require design.round <= 65_536
+  claim outlet_of(design, flips) == outlet_of(design, u64(u16.wrap(flips)))
+
+  low = u64(u16.wrap(flips))
+  prove every level in 0..8 { turn_at(flips, level) == turn_at(low, level) } by { cases level }
+  only_the_turns_matter(design, flips, low, 8)
+  shares_shrink(design, flips, 8)
+  an_outlet_is_the_end(design, flips, 8, 32)
+  an_outlet_is_the_end(design, low, 8, 32)
+}
