@@ -21,7 +21,7 @@ pub type Tally { pub readonly outlets: read Outlets, method: Method, pub readonl
   claim @buckets.design == @outlets.design and match @method {
     :by_table => has_every_exit(@buckets)
     :by_path(paths) => paths.lead_to(@buckets.outlets, @outlets.design)
-    :by_plane(_) => true
+    :by_plane(planes) => planes.fit(@outlets.design) and planes.bucket_outlets == @buckets.outlets
   }
 
 pub fn Tally.new(outlets: Outlets) -> Tally {
@@ -30,6 +30,7 @@ pub fn Tally.new(outlets: Outlets) -> Tally {
 
 fn Tally.with_method(outlets: Outlets, take method: Method) -> Tally {
   proved require if method is :by_path(_) { outlets.design.round <= 65_536 }
+  proved require if method is :by_plane(planes) { planes.fit(outlets.design) }
   claim result.outlets == outlets
 
   design = outlets.design

@@ -5,6 +5,7 @@ pub proof fn steps_add_up(flips: Flips, first: Int, more: Int) {
   require first >= 0, more >= 0
   claim flips.after(first + more) == flips.after(first).after(more)
   claim flips.at(first + more) == flips.after(first).at(more)
+  claim flips.scrambled_at(first + more) == flips.after(first).scrambled_at(more)
 }
 
 proof fn one_more_field(was: u64, now: u64, width: Int, field: Int, flips: Flips) {

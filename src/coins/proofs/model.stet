@@ -56,3 +56,60 @@ pub proof fn low_flips_decide(design: Design, flips: u64) {
   an_outlet_is_the_end(design, flips, 8, 32)
   an_outlet_is_the_end(design, low, 8, 32)
 }
+
+// The top junction is on level 0.
+pub spec fn level_of(design: Design, junction: Int) -> Int {
+  require 0 <= junction < design.exits.size / 4
+  decreases junction
+  claim result >= 0
+
+  if junction == 0 { 0 } else { level_of(design, design.way_into(junction) / 4) + 1 }
+}
+
+// A launch takes an exit if it gets to that junction and makes that turn.
+pub spec fn takes(design: Design, flips: u64, exit: Int) -> Bool {
+  require 0 <= exit < design.exits.size
+  decreases exit
+
+  junction = exit / 4
+  (junction == 0 or takes(design, flips, design.way_into(junction)))
+    and turn_at(flips, level_of(design, junction)) == exit % 4
+}
+
+pub proof fn takes_just_its_outlet(design: Design, flips: u64, exit: Int) {
+  require 0 <= exit < design.exits.size, design.exits[exit].route is not :junction(_)
+  require level_of(design, exit / 4) < 32
+  claim takes(design, flips, exit) == (outlet_of(design, flips) == exit)
+
+  unfold outlet_of(design, flips)
+  takes_each_exit_on_its_way(design, flips, 32)
+  if takes(design, flips, exit) {
+    takes_no_other_exit(design, flips, exit)
+    an_outlet_is_the_end(design, flips, level_of(design, exit / 4) + 1, 32)
+  }
+}
+
+proof fn takes_each_exit_on_its_way(design: Design, flips: u64, levels: Int) {
+  require levels >= 1
+
+  spec exit = exit_within(design, flips, levels)
+  claim takes(design, flips, exit)
+  claim if design.exits[exit].route is :junction(_) { level_of(design, exit / 4) == levels - 1 }
+
+  if levels > 1 {
+    takes_each_exit_on_its_way(design, flips, levels - 1)
+    if design.exits[exit_within(design, flips, levels - 1)].route is :junction(next) {
+      prove design.way_into(next) == exit_within(design, flips, levels - 1)
+    }
+  }
+}
+
+proof fn takes_no_other_exit(design: Design, flips: u64, exit: Int) {
+  require 0 <= exit < design.exits.size, takes(design, flips, exit)
+  decreases exit
+  claim exit_within(design, flips, level_of(design, exit / 4) + 1) == exit
+
+  if exit >= 4 {
+    takes_no_other_exit(design, flips, design.way_into(exit / 4))
+  }
+}
