@@ -15,6 +15,8 @@ pub data Chunk { start: Flips, order: ChunkOrder, block_order: ChunkOrder }
 
 pub fn Chunk.lanes(self) -> Lanes { @start.spread(@order) }
 
+pub fn Chunk.launches(self) -> Int { lane_count * @steps() }
+
 // These count the launches in one lane.
 pub fn Chunk.steps(self) -> Int { 1 << @order }
 

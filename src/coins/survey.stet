@@ -10,7 +10,7 @@ import ./chunk { Chunk, ChunkOrder, max_chunk_order }
 import ./flips { Flips, lane_count, lane_order }
 import ./gauge { Position, Stretch, Swing }
 import ./suspects { Suspect, append, settle }
-import ./tally { Tally }
+import ./tally { Counted, Tally }
 
 // These change the time and the memory that a survey takes, and never its answer.
 pub data Pace {
@@ -108,7 +108,7 @@ fn Slot.empty(cup_count: Int, bucket_count: Int) -> Slot {
 }
 
 simd fn Slot.fill(edit self, tally: Tally, chunk: Chunk) {
-  (gauge, counts) = tally.count(chunk)
+  Counted { gauge, counts, .. } = tally.count(chunk)
 
   // The slot keeps its own list. Lists that one core makes and another frees leave gaps in the
   // heap.

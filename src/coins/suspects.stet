@@ -5,7 +5,7 @@ import ../stray { Reading, next_reading, note }
 import ./flips { Flips, lane_count, lane_order }
 import ./gauge { Position, Stretch }
 import ./roller { Roller }
-import ./tally { Tally }
+import ./tally { Counted, Tally }
 
 // These 2^order launches may change a reading. They're a chunk, or one of a suspect's lanes.
 pub type Suspect { flips: Flips, order: Int, start: Position, ceiling: Int }
@@ -76,12 +76,11 @@ fn examine_all(suspects: [Suspect], tally: Tally, edit readings: List<Reading>) 
 fn Suspect.lanes(self, tally: Tally, edit readings: [Reading]) -> List<Suspect> {
   chunk = tally.chunk(@flips, @order - lane_order)
   proportions = tally.outlets.design.proportions
-  (gauge, _) = tally.count(chunk)
-  lanes = chunk.lanes()
+  Counted { gauge, starts, .. } = tally.count(chunk)
   var position = copy @start, suspects = List<Suspect>()
   for k in 0..lane_count {
     stretch = gauge.stretch(k, k + 1)
-    found = append(lanes.lane(k), chunk.order, stretch, proportions, edit position, edit readings)
+    found = append(starts.lane(k), chunk.order, stretch, proportions, edit position, edit readings)
     if found is some(suspect) { suspects.push(suspect) }
   }
 

@@ -3,7 +3,8 @@ import cpu/simd512
 import ./buckets { Buckets, Checker, are_uses, have_one_each, uses_add_up, uses_of }
 import ./chunk { Chunk, ChunkOrder, Counts }
 import ./flips { Flips, Lanes, lane_count, lane_order, min_order, steps_add_up }
-import ./gauge { Gauge }
+import ./gauge { Gauge, joined }
+import ./model { landed, launches_add_up }
 import ./outlets { Outlets }
 import ./paths { Paths }
 import ./planes { Planes }
@@ -25,6 +26,8 @@ pub type Tally { pub readonly outlets: read Outlets, method: Method, pub readonl
   }
 
 pub fn Tally.new(outlets: Outlets) -> Tally {
+  claim result.outlets == outlets
+
   Tally.with_method(outlets, fastest_method(outlets.design))
 }
 
@@ -46,6 +49,8 @@ fn Tally.with_method(outlets: Outlets, take method: Method) -> Tally {
 // A check takes time for each bucket, but long blocks give loose ceilings, and so more suspects.
 // Short chunks get shorter blocks, since they're used where most launches are under suspicion.
 pub fn Tally.chunk(self, start: Flips, order: ChunkOrder) -> Chunk {
+  claim result.start == start and result.order == order
+
   block_order = max(order - lane_order, @shortest_block())
   Chunk { start, order, block_order: min(block_order, min(order, @longest_block())) }
 }
@@ -57,18 +62,46 @@ fn Tally.shortest_block(self) -> Int { max(@longest_block() - lane_order, min_or
 // Below this order, it's quicker to roll the launches.
 pub fn Tally.is_worth_a_chunk(self, order: Int) -> Bool { order >= @shortest_block() }
 
-// Returns the gauge, and how many launches each lane put in each bucket.
-pub simd fn Tally.count(self, chunk: Chunk) -> (Gauge, List<Counts>) {
+// `counts` has how many launches each lane put in each bucket, and `end` is for the next launch.
+pub data Counted { gauge: Gauge, counts: List<Counts>, starts: Lanes, end: Flips }
+
+// The gauge has seen each of the chunk's launches, once and in order.
+pub simd fn Tally.count(self, chunk: Chunk) -> Counted {
+  spec design = @outlets.design
+  claim result.gauge.proportions == design.proportions
+    and result.end == chunk.start.after(chunk.launches())
+  claim every k in 0..lane_count {
+    result.gauge.lanes[k] == landed(design, result.starts.lane(k), chunk.steps())
+  }
+
+  claim every k in 0..=lane_count {
+    joined(result.gauge.lanes, 0, k) == landed(design, chunk.start, k * chunk.steps())
+  }
+
   simd512.enable()
-  var lanes = chunk.lanes()
-  var checker = Checker(@buckets, chunk, proof_only(lanes))
+  starts = chunk.lanes()
+  var lanes = copy starts
+  var checker = Checker(@buckets, chunk, proof_only(starts))
   counts = match @method {
     :by_table => count_by_table(@outlets, edit lanes, edit checker)
     :by_path(paths) => paths.count(edit lanes, edit checker)
     :by_plane(planes) => planes.count(edit lanes, edit checker)
   }
 
-  (checker.gauge, counts)
+  // That the flips skip ahead correctly isn't proved, so this checks it.
+  var end = chunk.start
+  for k in 0..lane_count {
+    invariant end == chunk.start.after(k * chunk.steps())
+    invariant every done in 0..=k {
+      joined(checker.gauge.lanes, 0, done) == landed(design, chunk.start, done * chunk.steps())
+    }
+
+    if starts.lane(k) != end { panic("each lane starts where the one before it ends") }
+    proof launches_add_up(design, chunk.start, k * chunk.steps(), chunk.steps())
+    end = lanes.lane(k)
+  }
+
+  Counted { gauge: checker.gauge, counts, starts, end }
 }
 
 // This suits any design. Each exit has a bucket.

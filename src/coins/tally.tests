@@ -20,12 +20,13 @@ test "the methods agree, at every depth that they take" (weights: [u16; 5], seed
     paths = Paths.of(design) else panic("it has at most eight levels")
     planes = Planes.of(design) else panic("it has few junctions")
     by_table = Tally.with_method(outlets, :by_table)
-    (gauge, counts) = by_table.count(chunk)
+    expected = by_table.count(chunk)
     for method in [Method.by_path(paths), :by_plane(planes)] {
       other = Tally.with_method(outlets, method)
-      (other_gauge, other_counts) = other.count(chunk)
-      expect uses_by_lane(other, other_counts) == counts
-      expect other_gauge.stretch(0, lane_count) == gauge.stretch(0, lane_count)
+      found = other.count(chunk)
+      expect uses_by_lane(other, found.counts) == expected.counts
+      expect found.gauge.stretch(0, lane_count) == expected.gauge.stretch(0, lane_count)
+      expect found.end == expected.end
     }
   }
 }
