@@ -35,6 +35,18 @@ pub spec fn are_blank(readings: [Reading], marbles: Int) -> Bool {
   span(readings, marbles) and every reading in readings { reading.furthest == 0 }
 }
 
+// No reading is above what had happened in the run by then.
+pub spec fn are_true(
+  readings: [Reading],
+  run: [Int],
+  marbles: Int,
+  proportions: Proportions,
+) -> Bool {
+  span(readings, marbles) and every reading in readings {
+    0 <= reading.furthest <= furthest_by(run, reading.delivered, proportions)
+  }
+}
+
 pub spec fn are_in_order(readings: [Reading]) -> Bool {
   every later in 0..readings.size {
     every sooner in 0..later {

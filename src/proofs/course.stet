@@ -30,3 +30,13 @@ pub proof fn furthest_is_at_most(run: [Int], delivered: Int, limit: Int, proport
   require every time in 1..=min(delivered, run.size) { stray_of(run[..time], proportions) <= limit }
   claim furthest_by(run, delivered, proportions) <= limit
 }
+
+pub proof fn cups_add_up(cups: [Int], landings: [Int]) {
+  require hold(cups, landings), every cup in landings { 0 <= cup < cups.size }
+  decreases landings.size
+  claim cups.sum() == landings.size
+
+  if landings.last() is some(cup) {
+    cups_add_up(cups.with_item_at(cup, cups[cup] - 1), landings[..landings.size - 1])
+  }
+}

@@ -71,13 +71,13 @@ proof fn one_cup_is_enough(was: Meter, now: Meter, cup: Int) {
 
 // Readings that miss nothing and make nothing up are exact.
 pub proof fn readings_are_exact(
-  blank: [Reading],
+  known: [Reading],
   readings: [Reading],
   run: [Int],
   marbles: Int,
   proportions: Proportions,
 ) {
-  require are_blank(blank, marbles), are_updated(blank, readings, run, proportions)
+  require are_true(known, run, marbles, proportions), are_updated(known, readings, run, proportions)
   require show_all(readings, run, 0, proportions)
   claim span(readings, marbles) and are_exact(readings, run, proportions)
 
@@ -85,5 +85,41 @@ pub proof fn readings_are_exact(
     furthest_by(run, readings[at].delivered, proportions) <= readings[at].furthest
   } by {
     furthest_is_at_most(run, readings[at].delivered, readings[at].furthest, proportions)
+  }
+}
+
+pub proof fn a_longer_run_allows_it(
+  was: [Reading],
+  now: [Reading],
+  start: [Int],
+  run: [Int],
+  proportions: Proportions,
+) {
+  require start.is_prefix_of(run), are_updated(was, now, start, proportions)
+  claim are_updated(was, now, run, proportions)
+
+  prove every reading in now {
+    furthest_by(start, reading.delivered, proportions)
+      <= furthest_by(run, reading.delivered, proportions)
+  } by {
+    furthest_grows(start, run, reading.delivered, reading.delivered, proportions)
+  }
+}
+
+pub proof fn readings_stay_true(
+  readings: [Reading],
+  start: [Int],
+  run: [Int],
+  marbles: Int,
+  proportions: Proportions,
+) {
+  require start.is_prefix_of(run), are_true(readings, start, marbles, proportions)
+  claim are_true(readings, run, marbles, proportions)
+
+  prove every reading in readings {
+    furthest_by(start, reading.delivered, proportions)
+      <= furthest_by(run, reading.delivered, proportions)
+  } by {
+    furthest_grows(start, run, reading.delivered, reading.delivered, proportions)
   }
 }
