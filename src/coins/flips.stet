@@ -95,6 +95,9 @@ pub simd fn Flips.spread(self, order: Order) -> Lanes {
 }
 
 pub inline fn Lanes.lane(self, k: Int) -> Flips {
+  require 0 <= k < lane_count
+  claim never panics
+
   Flips { s0: @s0[k], s1: @s1[k], next_s1: @next_s1[k], s3: @s3[k] }
 }
 
