@@ -101,6 +101,23 @@ pub inline fn Lanes.lane(self, k: Int) -> Flips {
   Flips { s0: @s0[k], s1: @s1[k], next_s1: @next_s1[k], s3: @s3[k] }
 }
 
+// Has each lane got to where the next one started? The lanes stay in registers while they're
+// counted only if nothing picks one by a variable, so this compares whole rows.
+pub inline fn Lanes.lead_into(self, starts: Lanes) -> Bool {
+  claim result == every k in 1..lane_count { @lane(k - 1) == starts.lane(k) }
+
+  leads_into(@s0, starts.s0)
+    and leads_into(@s1, starts.s1)
+    and leads_into(@next_s1, starts.next_s1)
+    and leads_into(@s3, starts.s3)
+}
+
+inline fn leads_into(ends: Row, starts: Row) -> Bool {
+  claim result == every k in 1..lane_count { ends[k - 1] == starts[k] }
+
+  [starts[0], ends[0], ends[1], ends[2], ends[3], ends[4], ends[5], ends[6]] == starts
+}
+
 pub spec fn Lanes.are_after(self, launches: Int, starts: Lanes) -> Bool {
   every k in 0..lane_count { @lane(k) == starts.lane(k).after(launches) }
 }

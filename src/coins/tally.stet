@@ -89,19 +89,20 @@ pub simd fn Tally.count(self, chunk: Chunk) -> Counted {
   }
 
   // That the flips skip ahead correctly isn't proved, so this checks it.
-  var end = chunk.start
-  for k in 0..lane_count {
-    invariant end == chunk.start.after(k * chunk.steps())
-    invariant every done in 0..=k {
-      joined(checker.gauge.lanes, 0, done) == landed(design, chunk.start, done * chunk.steps())
-    }
-
-    if starts.lane(k) != end { panic("each lane starts where the one before it ends") }
-    proof launches_add_up(design, chunk.start, k * chunk.steps(), chunk.steps())
-    end = lanes.lane(k)
+  if starts.lane(0) != chunk.start or not lanes.lead_into(starts) {
+    panic("each lane starts where the one before it ends")
   }
 
-  Counted { gauge: checker.gauge, counts, starts, end }
+  prove every k in 0..=lane_count {
+    joined(checker.gauge.lanes, 0, k) == landed(design, chunk.start, k * chunk.steps())
+      and (k == 0 or lanes.lane(k - 1) == chunk.start.after(k * chunk.steps()))
+  } by {
+    if k > 0 {
+      launches_add_up(design, chunk.start, (k - 1) * chunk.steps(), chunk.steps())
+    }
+  }
+
+  Counted { gauge: checker.gauge, counts, starts, end: lanes.lane(lane_count - 1) }
 }
 
 // This suits any design. Each exit has a bucket.
