@@ -76,3 +76,37 @@ test "it agrees with the plain version" (parts: Parts) {
   design = Design(Proportions(parts + [1]))
   expect draw(design) == plain_draw(design)
 }
+
+// Reads a junction back from the lines that are left, by its glyphs alone, and expects it to be
+// this one. Its own glyphs are four columns wide, and start at `column`.
+fn expect_junction(design: Design, junction: Int, column: Int, edit lines: Deque<Text>) {
+  for turn, fork in ["─○─┬", "   ├", "   ├", "   └"] {
+    line = lines.first() else panic("every exit has a line")
+    expect columns(line, column, 4) == fork
+    rest = columns(line, column + 4, 80)
+    match design.exits[4 * junction + turn].route {
+      :cup(cup) => expect rest.starts_with("── cup {cup_name(cup)}  ")
+      :top => expect rest.starts_with("── back to top  ")
+      :junction(next) => {
+        expect_junction(design, next, column + 4, edit lines)
+        continue
+      }
+    }
+
+    _ = lines.pop_front()
+  }
+}
+
+fn columns(line: Str, first: Int, count: Int) -> Text {
+  var found = ""
+  for char in line.char_list()[first..].first_items(count) { found.push_char(char) }
+  found
+}
+
+test "each junction can be read back from the picture, exit by exit" (parts: Parts) {
+  design = Design(Proportions(parts + [1]))
+  var lines = Deque<Text>()
+  for line in draw(design).lines() { lines.push_back(line) }
+  expect_junction(design, 0, 5, edit lines)
+  expect lines.size == 0
+}
