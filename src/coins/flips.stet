@@ -140,6 +140,7 @@ pub inline fn Lanes.next(edit self) -> Row {
 // Takes 64 / width launches from each lane, and packs the low `width` bits of each into a word. It
 // leaves out the generator's last step, so each field has still to be multiplied by 9.
 pub inline fn Lanes.next_packed<width>(edit self) -> Row {
+  require width == 4 or width == 8 or width == 16
   claim @are_after(64 / width, old self)
   claim every k in 0..lane_count { is_packed(result[k], width, 64 / width, (old self).lane(k)) }
 
