@@ -68,7 +68,6 @@ pub fn run(design: Design, marbles: Marbles, seed: u64, pace: Pace = Pace {}) ->
     }
 
     readings_are_exact(known, readings, landings, marbles, design.proportions)
-    prove landed(design, Flips(seed), (Launches { count }).count) == landings
   }
 
   Outcome { cups: roller.cups, exit_uses, readings }

@@ -91,9 +91,6 @@ proof fn the_only_way(exits: [Exit], to: Int, way: Int) {
   }
 
   claim share_into(exits, to) == exits[way].share
-
-  prove ways_into(exits.without(way), to) == 0
-  prove share_into(exits.without(way), to) == 0
 }
 
 pub spec fn ways_into(exits: [Exit], to: Int) -> Int {
@@ -120,6 +117,8 @@ pub fn Design.new(asked: Proportions) -> Design {
     invariant is_wired(exits, owed.size) and 4 * exits[0].share == round
     invariant splits_evenly(exits) and forms_a_tree(exits)
     invariant every exit in exits { is_power_of_four(exit.share) }
+
+    // The exits that haven't been reached are still open.
     invariant every later in at..exits.size { exits[later].route is :top }
     invariant spare >= 0 and every amount in owed { amount >= 0 }
     invariant every each_cup in 0..owed.size {
@@ -130,7 +129,6 @@ pub fn Design.new(asked: Proportions) -> Design {
     invariant owed.sum() + spare == open_share(exits, at)
 
     share = exits[at].share
-    prove open_share(exits, at + 1) >= 0
     cup = most_owed(owed)
     if owed[cup] >= share {
       owed[cup] -= share

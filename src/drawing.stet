@@ -120,9 +120,6 @@ pub fn draw(design: Design) -> Text {
     each_outlet_is_met_once(at, design)
   }
 
-  spec lines = Lines { all: picture.lines }
-  prove picture.text == text_of(lines.all, design)
-    and lines.all.map(line => line.outlet) == outlets_below(0, 4, design)
   picture.text
 }
 
@@ -155,7 +152,6 @@ fn Picture.add_junction(edit self, junction: Int, level: Int, lead: Str, margin:
 
     prove start + fork == branch_to(4 * junction + turn, @design)
     if exit.route is :junction(next) {
-      prove @design.way_into(next) == 4 * junction + turn
       rail = if turn == 3 { " " } else { "│" }
       @add_junction(next, level + 1, "{start}{fork}", "{margin}   {rail}")
       continue

@@ -2,8 +2,7 @@
 part proofs/rotors
 
 import ./course {
-  furthest_by, furthest_grows, furthest_is_at_most, hold, stray_counts, stray_of, surplus_of,
-  surpluses_add_up,
+  furthest_by, furthest_grows, hold, stray_counts, stray_of, surplus_of, surpluses_add_up,
 }
 import ./design { Design, Exit, cup_place, place, share_into }
 import ./outcome { Marbles, Outcome }
@@ -202,7 +201,6 @@ pub fn run(design: Design, marbles: Marbles) -> Outcome {
 fn Machine.new(design: Design) -> Machine {
   claim result.design == design and result.model().landings == []
 
-  proof unfold rolled(design, 0)
   Machine {
     design,
     rotors: List.filled(design.junction_count(), Rotor(0)),
@@ -239,7 +237,6 @@ fn Machine.deliver(edit self) -> Int {
   claim @model().landings == (old self).model().landings + [result]
 
   loop {
-    invariant @design == old @design and @model().landings == (old self).model().landings
     decreases (@model().landings.size + 1) * @design.round - @launches()
 
     proof launches_are_bounded(@design, @launches())

@@ -5,9 +5,7 @@
 // just before, so between readings the meter needs to look at that one cup.
 part proofs/stray
 
-import ./course {
-  furthest_by, furthest_grows, furthest_is_at_most, hold, stray_counts, stray_of, surplus_of,
-}
+import ./course { furthest_by, furthest_grows, hold, stray_counts, stray_of, surplus_of }
 import ./proportions { Proportions }
 
 pub const reading_count = 61

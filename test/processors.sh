@@ -1,5 +1,5 @@
 #!/bin/sh
-# The vector code has a version for each kind of processor, and a seed gives the same report in each.
+# The vector code has a version for each kind of processor, and each gives the same report.
 # Valgrind's processor has no AVX-512, so on a machine that does, this compares two versions.
 set -eu
 
@@ -14,7 +14,7 @@ check() {
   cmp -s native emulated || { echo "another processor gave another report for $*"; exit 1; }
 }
 
-# Planes have their own code for up to two, four, six and eight levels. Then come paths and the table.
+# Planes have their own code for two, four, six and eight levels. Then come paths and the table.
 check 5:3:1
 check 100:50:7
 check 1000:500:7

@@ -36,9 +36,6 @@ pub fn Buckets.new(design: Design, take outlets: List<u16>) -> Buckets {
 
   var by_cup = List.filled(design.cup_count(), List<u16>())
   for bucket, outlet in outlets {
-    invariant every earlier in 0..bucket { outlets[earlier] < design.exits.size }
-    invariant are_grouped(by_cup, outlets[..bucket], design)
-
     if design.exits[outlet].route is :cup(cup) { by_cup[cup].push(u16(bucket)) }
   }
 
@@ -95,7 +92,6 @@ pub inline fn Checker.after_steps(edit self, steps_done: Size, counts: [Counts])
 
   spec lanes =
     range_list(0, lane_count).map(k => landed(@buckets.design, @starts.lane(k), steps_done))
-  proof unfold @buckets.account_for(counts, @starts, steps_done)
   prove every k in 0..lane_count { @gauge.lanes[k].is_prefix_of(lanes[k]) } by {
     launches_add_up(@buckets.design, @starts.lane(k), @steps_done, steps_done - @steps_done)
   }

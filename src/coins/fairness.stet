@@ -51,8 +51,6 @@ proof fn shares_are_chances(exit: Int, design: Design) {
   claim level_of(design, exit / 4) < 31
 
   if exit >= 4 { shares_are_chances(design.way_into(exit / 4), design) }
-  prove design.exits[exit].share * spellings(exit, design) == design.round
-  prove spellings(exit, design) < 1 << 63
 }
 
 proof fn flips_spell_the_way(exit: Int, flips: u64, design: Design) {
@@ -72,9 +70,7 @@ proof fn flips_spell_the_way(exit: Int, flips: u64, design: Design) {
 proof fn one_more_turn(flips: u64, level: Int, so_far: Int, turn: Int) {
   require 1 <= level < 31, 0 <= so_far < 1 << (2 * level), 0 <= turn < 4
   claim (Int(flips) % (4 << (2 * level)) == so_far + turn * (1 << (2 * level)))
-      == (Int(flips) % (1 << (2 * level)) == so_far and turn_at(flips, level) == turn) by {
-    cases level
-  }
+    == (Int(flips) % (1 << (2 * level)) == so_far and turn_at(flips, level) == turn)
 }
 
 spec fn ways_out_by(exit: Int, ways: Int, design: Design) -> Int {
@@ -99,16 +95,7 @@ proof fn ways_come_around(exit: Int, ways: Int, design: Design) {
     shares_are_chances(exit, design)
     takes_just_its_outlet(design, u64(ways - 1), exit)
     flips_spell_the_way(exit, u64(ways - 1), design)
-    counting_on(ways - 1, period)
   }
-}
-
-proof fn counting_on(number: Int, period: Int) {
-  require number >= 0, period > 0
-
-  spec wraps = number % period == period - 1
-  claim (number + 1) / period == number / period + Int(wraps)
-  claim (number + 1) % period == if wraps { 0 } else { number % period + 1 }
 }
 
 proof fn each_outlet_has_its_share(exit: Int, design: Design) {
@@ -122,7 +109,7 @@ proof fn each_outlet_has_its_share(exit: Int, design: Design) {
 
 proof fn divides_the_ways(level: Int) {
   require 0 <= level < 31
-  claim (1 << 64) % (4 << (2 * level)) == 0 by { cases level }
+  claim (1 << 64) % (4 << (2 * level)) == 0
 }
 
 // This only counts the design's first few exits.

@@ -123,9 +123,7 @@ pub simd fn Gauge.check(
     landed = sum_of(counts, buckets)
     @landed[cup] = landed
     for k in 0..lane_count { sum[k] += landed[k] }
-    prove every k in 0..lane_count { sum[k] == landed_below(lanes[k], cup + 1) } by {
-      one_more_cup(lanes[k], cup)
-    }
+    prove every k in 0..lane_count { sum[k] == landed_below(lanes[k], cup + 1) }
   }
 
   var delivered = [u32(0); lane_count]
@@ -134,11 +132,11 @@ pub simd fn Gauge.check(
   delivered_before = replace(edit @delivered, delivered)
   total = @proportions.total
   for cup, part in @proportions.parts {
-    invariant @highs.size == by_cup.size and @lows.size == by_cup.size
     invariant every later in cup..by_cup.size {
       @highs[later] == (old @highs)[later] and @lows[later] == (old @lows)[later]
     }
 
+    // The limits of the cups that are done hold for the new landings too.
     invariant every done in 0..cup {
       every k in 0..lane_count {
         stays_between(@lows[done][k], @highs[done][k], lanes[k], done, @proportions)
@@ -184,9 +182,7 @@ inline fn sum_of(counts: [Counts], buckets: [u16]) -> Sums {
   claim every k in 0..lane_count { result[k] == total_in(counts, buckets, k) }
 
   var sums = [u32(0); lane_count]
-  for at, bucket in buckets {
-    invariant every k in 0..lane_count { sums[k] == total_in(counts, buckets[..at], k) }
-
+  for bucket in buckets {
     row = counts[bucket]
     for k in 0..lane_count { sums[k] += row[k] }
   }
@@ -242,7 +238,6 @@ inline fn Gauge.swing(self, cup: Int, first_lane: Int, end_lane: Int) -> Swing {
 
     invariant swing.landed == so_far.count_of(cup)
       and start == surplus_of(so_far, cup, @proportions)
-    invariant stays_between(swing.low, swing.high, so_far, cup, @proportions)
 
     proof swings_join(
       so_far,
@@ -254,7 +249,6 @@ inline fn Gauge.swing(self, cup: Int, first_lane: Int, end_lane: Int) -> Swing {
       highs[k],
       @proportions,
     )
-    proof surpluses_add_up(so_far, @lanes[k], @proportions)
     swing.high = max(swing.high, start + highs[k])
     swing.low = min(swing.low, start + lows[k])
     swing.landed += landed[k]
@@ -293,14 +287,8 @@ pub fn Position.ceiling_in(
   proved require @leads_to(run, stretch, proportions)
   claim every time in @delivered..=run.size { stray_of(run[..time], proportions) <= result }
 
-  spec before = run[..@delivered]
   var ceiling = 0
   for cup, swing in stretch.swings {
-    invariant ceiling >= 0 and every done in 0..cup {
-      stretch.swings[done].high <= ceiling - surplus_of(before, done, proportions)
-        and stretch.swings[done].low >= -ceiling - surplus_of(before, done, proportions)
-    }
-
     start = @cups[cup] * proportions.total - @delivered * proportions.parts[cup]
     ceiling = max(ceiling, max(start + swing.high, -(start + swing.low)))
   }
@@ -322,16 +310,9 @@ pub fn Position.advance(
   proved require @leads_to(run, stretch, proportions)
   claim @is_after(run, proportions) and result == stray_of(run, proportions)
 
-  prove run == run[..@delivered] + run[@delivered..]
   @delivered += stretch.delivered
   var stray = 0
   for cup, swing in stretch.swings {
-    invariant @cups.size == (old @cups).size
-    invariant every other in 0..@cups.size {
-      @cups[other] == if other < cup { run.count_of(other) } else { (old @cups)[other] }
-    }
-
-    invariant 0 <= stray <= stray_of(run, proportions)
     invariant every done in 0..cup { -stray <= surplus_of(run, done, proportions) <= stray }
 
     @cups[cup] += swing.landed

@@ -41,11 +41,7 @@ fn make_table(design: Design, levels: Int) -> List<u16> {
 
   var table: List<u16> = [0, 1, 2, 3]
   table.reserve(1 << (2 * levels))
-  for level in 1..levels {
-    invariant is_table(table, level, design)
-
-    add_level(design, level, edit table)
-  }
+  for level in 1..levels { add_level(design, level, edit table) }
 
   table
 }
@@ -80,7 +76,7 @@ fn add_level(design: Design, level: Int, edit table: List<u16>) {
       exit_within(design, u64(low + turn * size), level + 1) == first + turn * step
     } by {
       has_low_turns(design, u64(low + turn * size), u64(low), level)
-      prove turn_at(u64(low + turn * size), level) == turn by { cases level }
+      prove turn_at(u64(low + turn * size), level) == turn
     }
   }
 }
@@ -88,12 +84,6 @@ fn add_level(design: Design, level: Int, edit table: List<u16>) {
 proof fn has_low_turns(design: Design, flips: u64, low: u64, levels: Int) {
   require 1 <= levels <= 8, low == flips % (1 << (2 * levels))
   claim exit_within(design, flips, levels) == exit_within(design, low, levels)
-
-  prove every level in 0..levels { turn_at(flips, level) == turn_at(low, level) } by {
-    cases levels, level
-  }
-
-  only_the_turns_matter(design, flips, low, levels)
 }
 
 // Returns the last exit that a launch takes. Each junction uses up two bits of `flips`, from the

@@ -89,11 +89,6 @@ pub fn Paths.bucket_outlets(self, outlets: Outlets) -> List<u16> {
   found = @follow_lines(outlets)
   if found.size != @bucket_count() { panic("every bucket has an outlet") }
   for flips in 0..65_536 {
-    invariant every done in 0..flips {
-      found[@bucket_for(u16(done))] == outlet_of(outlets.design, u64(done))
-    }
-
-    proof unfold @bucket_for(u16(flips))
     if found[@bucket(reverse_turns(u16(flips)))] != outlets.find(u64(flips)) {
       panic("the paths in a bucket have the same outlet")
     }
@@ -116,8 +111,6 @@ fn Paths.follow_lines(self, outlets: Outlets) -> List<u16> {
   found
 }
 
-// The first invariants prove that no count is out of range or overflows, which leaves no guard to
-// run.
 pub inline fn Paths.count(self, edit lanes: Lanes, edit checker: Checker) -> List<Counts> {
   proved require checker.steps_done == 0 and checker.starts == lanes
   proved require @lead_to(checker.buckets.outlets, checker.buckets.design)
@@ -126,11 +119,11 @@ pub inline fn Paths.count(self, edit lanes: Lanes, edit checker: Checker) -> Lis
 
   var counts = List.filled(@bucket_count(), [u16(0); lane_count])
   rows = checker.chunk.steps() / steps_per_row
-  prove steps_per_row * rows == checker.chunk.steps() and rows >= rows_ahead
 
   // Buckets are worked out a few rows ahead, so that the vector units are busy while others count.
   var ahead = [u16(0); rows_ahead * row_size]
   for row in 0..rows + rows_ahead {
+    // These prove that no count is out of range or overflows, which leaves no guard to run.
     invariant every at in 0..ahead.size { ahead[at] < counts.size }
     invariant every bucket in 0..counts.size {
       every lane in 0..lane_count { counts[bucket][lane] <= steps_per_row * row }
@@ -139,7 +132,6 @@ pub inline fn Paths.count(self, edit lanes: Lanes, edit checker: Checker) -> Lis
     spec counted = max(row - rows_ahead, 0)
 
     invariant checker.is_at(steps_per_row * counted, old checker)
-    invariant @have_counted(counts, old lanes, steps_per_row * counted)
     invariant lanes.are_after(steps_per_row * min(row, rows), old lanes)
     invariant every waiting in counted..min(row, rows) { @is_waiting(waiting, ahead, old lanes) }
 
@@ -164,8 +156,6 @@ pub inline fn Paths.count(self, edit lanes: Lanes, edit checker: Checker) -> Lis
         }
 
         (step, k) = (at / lane_count, at % lane_count)
-        prove ahead[first + steps_per_row * k + step]
-          == @bucket_of((old lanes).lane(k), steps_per_row * counted + step)
         counts[ahead[first + steps_per_row * k + step]][k] += 1
       }
 
@@ -203,6 +193,7 @@ inline fn Paths.work_out(
   }
 
   for at in 0..row_size {
+    // This spares `count` a guard.
     invariant every other in 0..ahead.size { ahead[other] < @bucket_count() }
     invariant every other in 0..ahead.size {
       ahead[other]
@@ -232,10 +223,6 @@ inline fn next_flips(edit lanes: Lanes) -> [u16; row_size] {
   packed = lanes.next_packed<16>()
   var flips = [u16(0); row_size]
   for at in 0..row_size {
-    invariant every done in 0..at {
-      flips[done] == u16.wrap((old lanes).lane(done / 4).at(done % 4))
-    }
-
     proof unpacks(packed[at / 4], at % 4, (old lanes).lane(at / 4))
     flips[at] = u16.wrap(packed[at / 4] >> (16 * (at % 4))) *% 9
   }

@@ -85,7 +85,6 @@ pub fn Planes.of(design: Design) -> Planes? {
     }
 
     level = if at < 4 { 0 } else { Int(into_junctions[at / 4 - 1].turn) / 4 + 1 }
-    prove level == level_of(design, at / 4)
     levels = max(levels, level + 1)
     way = Way { junction: u8(at / 4), turn: u8(4 * level + at % 4) }
     if exit.route is :junction(next) {
@@ -204,16 +203,12 @@ inline fn Planes.follow_junctions(
   proof all_get_to_the_top(arrivals[0], design, starts, width)
   for before, way in @into_junctions {
     invariant before < max_junctions and is_full(arrivals[0])
-    invariant every junction in 0..=before {
-      are_arrivals(arrivals[junction], junction, design, starts, width)
-    }
 
     spec was = arrivals
     for word in 0..group_size {
       arrivals[before + 1][word] = both(arrivals[way.junction][word], turns[way.turn][word])
     }
 
-    prove every junction in 0..=before { arrivals[junction] == was[junction] }
     proof arrivals_follow(
       was[way.junction],
       turns[way.turn],
@@ -265,7 +260,6 @@ inline fn plus_both(counts: Counts, a: Group, b: Group) -> Counts {
   var sum = counts
   for k in 0..lane_count {
     invariant every lane in 0..lane_count { sum[lane] <= Int(counts[lane]) + group_steps }
-    invariant every done in 0..k { sum[done] == counts[done] + in_both(a, b, done) }
 
     front = (a[0][k] & b[0][k]).count_ones() + (a[1][k] & b[1][k]).count_ones()
     back = (a[2][k] & b[2][k]).count_ones() + (a[3][k] & b[3][k]).count_ones()
@@ -328,10 +322,6 @@ simd fn next_turns<width, levels>(edit lanes: Lanes, word: Word, edit turns: Tur
       }
     }
 
-    invariant every each_turn in 0..4 * max_levels {
-      every other in 0..word { turns[each_turn][other] == (old turns)[each_turn][other] }
-    }
-
     level = turn / 4
     var row = [u64(0); lane_count]
     for k in 0..lane_count {
@@ -382,11 +372,6 @@ inline fn times_nine<width>(edit planes: [Row; width]) {
   before = planes
   var carry = [u64(0); lane_count]
   for bit in 3..width {
-    invariant every k in 0..lane_count { carry[k] == carry_plane(before, k, bit) }
-    invariant every done in 0..bit {
-      every k in 0..lane_count { planes[done][k] == sum_plane(before, k, done) }
-    }
-
     for k in 0..lane_count {
       (a, b) = (before[bit][k], before[bit - 3][k])
       planes[bit][k] = a ^ b ^ carry[k]

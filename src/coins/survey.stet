@@ -85,6 +85,7 @@ pub fn run(tally: Tally, marbles: Marbles, seed: u64, pace: Pace = Pace {}) -> S
 
   var slots = List<Slot>(), suspects = List<Suspect>()
   while marbles - survey.position.delivered >= lane_count << pace.min_order {
+    // Between waves, every moment so far is in the readings or in a suspect.
     invariant survey.first_flips == Flips(seed)
       and survey.is_true(design, marbles)
       and survey.misses_only(suspects, design)
@@ -101,8 +102,6 @@ pub fn run(tally: Tally, marbles: Marbles, seed: u64, pace: Pace = Pace {}) -> S
         and survey.misses_only(suspects, design)
       invariant survey.position.delivered + launches_in(chunks[at..]) <= marbles
 
-      prove launches_in(chunks[at..]) == chunk.launches() + launches_in(chunks[at + 1..])
-        and launches_in(chunks[at + 1..]) >= 0
       survey.add(chunk, slots[at], design, edit suspects, proof_only(marbles))
     }
 
@@ -152,9 +151,6 @@ fn Survey.add(
   spec longer = @landings(design)
   proof the_run_goes_on(suspects, @readings, before, longer, design)
   proof readings_stay_true(@readings, before, longer, marbles, design.proportions)
-  prove longer[..before.size] == before
-    and longer[..longer.size] == longer
-    and 1 << (chunk.order + lane_order) == chunk.launches()
   append(
     chunk.start,
     chunk.order + lane_order,
@@ -219,13 +215,7 @@ fn fill_all(edit slots: [Slot], tally: Tally, chunks: [Chunk]) {
     at < chunks.size and slot.has(chunks[at], tally.outlets.design)
   }
 
-  slots.parallel_each((at, edit slot) => {
-    invariant every done in 0..at {
-      done < chunks.size and slots[done].has(chunks[done], tally.outlets.design)
-    }
-
-    slot.fill(tally, chunks[at])
-  })
+  slots.parallel_each((at, edit slot) => slot.fill(tally, chunks[at]))
 }
 
 simd fn Slot.fill(edit self, tally: Tally, chunk: Chunk) {

@@ -96,22 +96,10 @@ pub fn append(
 
   spec start = position.delivered
   spec so_far = run[..start + landings.size]
-  prove so_far[..start] == run[..start] and so_far[start..] == landings
   ceiling = position.ceiling_in(stretch, design.proportions, proof_only(so_far))
-  prove every time in start..=so_far.size {
-    so_far[..time] == run[..time] and stray_of(run[..time], design.proportions) <= ceiling
-  }
 
   if would_matter(ceiling, position, readings) {
     suspects.push(Suspect { flips, order, start: position, ceiling })
-    prove suspects[suspects.size - 1].is_open(readings, run, design)
-  }
-
-  prove are_open(suspects, readings, run, design)
-  prove every time in 0..=so_far.size {
-    if time >= start or account_for(time, old suspects, readings, run, design) {
-      account_for(time, suspects, readings, run, design)
-    }
   }
 
   stray = position.advance(stretch, design.proportions, proof_only(so_far))
@@ -123,8 +111,6 @@ pub fn append(
   } by {
     stray_counts(so_far, run, reading.delivered, design.proportions)
   }
-
-  proof nothing_is_lost(suspects, old readings, readings, run, design)
 }
 
 // Would a stray this far, just after this position, change any reading?
@@ -167,9 +153,6 @@ pub fn drop_cleared(
   }
 
   suspects.retain(suspect => not suspect.is_cleared(readings, run, design))
-  prove every suspect in old suspects {
-    suspects.has(suspect) or suspect.is_shown(readings, run, design)
-  }
 }
 
 // Brings the readings up to date with all that happened in these chunks, which are in order.
@@ -195,7 +178,6 @@ pub fn settle(
   known = copy readings
   all_found = parallel.map(rivals, group => examined(group, tally, known, run))
   for done, found in all_found {
-    invariant are_updated(known, readings, run, design.proportions)
     invariant every earlier in 0..done { are_shown(rivals[earlier], readings, run, design) }
 
     spec before = readings
@@ -213,10 +195,6 @@ pub fn settle(
       readings[at].furthest = max(readings[at].furthest, reading.furthest)
     }
 
-    prove every earlier in 0..done { are_shown(rivals[earlier], readings, run, design) } by {
-      they_stay_shown(rivals[earlier], before, readings, run, design)
-    }
-
     proof they_stay_shown(rivals[done], found, readings, run, design)
   }
 
@@ -225,7 +203,6 @@ pub fn settle(
   }
 
   proof all_groups_are_shown(groups, readings, run, design)
-  proof settled(suspects, known, readings, run, design)
 }
 
 fn examined(
@@ -258,17 +235,11 @@ fn examine_all(
 
   order = List.filled_by(suspects.size, at => at).sorted_by(at => -suspects[at].ceiling)
   prove every at in 0..suspects.size { order.has(at) }
-  prove every at in order { 0 <= at < suspects.size }
   for done, at in order {
     invariant are_updated(old readings, readings, run, design.proportions)
     invariant every earlier in 0..done { suspects[order[earlier]].is_shown(readings, run, design) }
 
-    spec before = readings
-    proof nothing_is_lost(suspects, old readings, readings, run, design)
     suspects[at].examine(tally, edit readings, run)
-    prove every earlier in 0..done { suspects[order[earlier]].is_shown(readings, run, design) } by {
-      they_stay_shown([suspects[order[earlier]]], before, readings, run, design)
-    }
   }
 }
 
@@ -281,9 +252,7 @@ fn Suspect.examine(self, tally: Tally, edit readings: List<Reading>, run: ProofO
   if @is_cleared(readings, run, proof_only(design)) { return }
   if tally.is_worth_a_chunk(@order - lane_order) {
     lanes = @lanes(tally, edit readings, run)
-    spec narrowed = readings
     examine_all(lanes, tally, edit readings, run)
-    proof settled(lanes, narrowed, readings, run, design)
   } else {
     var roller =
       Roller(tally.outlets, @flips, @start, readings, proof_only(run[..@start.delivered]))
@@ -292,7 +261,6 @@ fn Suspect.examine(self, tally: Tally, edit readings: List<Reading>, run: ProofO
     prove roller.meter.history.landings == rolled
     readings = roller.readings()
     proof a_longer_run_allows_it(old readings, readings, rolled, run, design.proportions)
-    prove every time in 0..=rolled.size { rolled[..time] == run[..time] }
   }
 }
 
@@ -318,9 +286,6 @@ fn Suspect.lanes(
   for k in 0..lane_count {
     invariant position.delivered == @start.delivered + joined(gauge.lanes, 0, k).size <= run.size
     invariant position.is_after(run[..position.delivered], design.proportions)
-    invariant are_open(suspects, readings, run, design)
-      and show(readings, run[..position.delivered], design.proportions)
-    invariant are_updated(old readings, readings, run, design.proportions)
     invariant every time in @start.delivered..=position.delivered {
       account_for(time, suspects, readings, run, design)
     }

@@ -120,7 +120,6 @@ inline fn count_by_table(
   var counts = List.filled(outlets.design.exits.size, [u16(0); lane_count])
   for done in 0..checker.chunk.steps() {
     invariant checker.is_at(done, old checker) and lanes.are_after(done, old lanes)
-    invariant are_uses(counts, exits, outlets.design, old lanes, done)
 
     row = lanes.next()
     prove every k in 0..lane_count { row[k] == (old lanes).lane(k).at(done) } by {

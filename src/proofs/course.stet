@@ -25,12 +25,6 @@ pub proof fn surpluses_add_up(first: [Int], second: [Int], proportions: Proporti
   }
 }
 
-pub proof fn furthest_is_at_most(run: [Int], delivered: Int, limit: Int, proportions: Proportions) {
-  require limit >= 0
-  require every time in 1..=min(delivered, run.size) { stray_of(run[..time], proportions) <= limit }
-  claim furthest_by(run, delivered, proportions) <= limit
-}
-
 pub proof fn cups_add_up(cups: [Int], landings: [Int]) {
   require hold(cups, landings), every cup in landings { 0 <= cup < cups.size }
   decreases landings.size

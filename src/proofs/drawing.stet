@@ -32,7 +32,6 @@ proof fn the_way_goes_on(exit: Int, to: Int, design: Design) {
         0
       }
 
-  if design.exits[exit].route is :junction(next) { prove design.way_into(next) == exit }
   if to >= 4 { the_way_goes_on(exit, design.way_into(to / 4), design) }
 }
 

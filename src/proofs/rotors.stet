@@ -46,22 +46,14 @@ proof fn stays_balanced(design: Design, launches: Int) {
   claim rolled(design, launches).is_balanced(design, 0)
   claim passes(rolled(design, launches).exit_uses, 0) == launches
 
-  unfold rolled(design, launches)
   if launches > 0 {
     stays_balanced(design, launches - 1)
     rolling_keeps_the_balance(design, rolled(design, launches - 1), 0)
   } else {
     prove every to: Int {
       uses_into(design.exits, rolled(design, 0).exit_uses, to) == 0
-    } by {
-      none_is_sent(design.exits, rolled(design, 0).exit_uses, to)
     }
   }
-}
-
-proof fn none_is_sent(exits: [Exit], used: [Int], to: Int) {
-  require every count in used { count == 0 }
-  claim uses_into(exits, used, to) == 0
 }
 
 proof fn rolling_keeps_the_balance(design: Design, run: Rolled, junction: Int) {
@@ -73,7 +65,6 @@ proof fn rolling_keeps_the_balance(design: Design, run: Rolled, junction: Int) {
 
   exit = 4 * junction + run.rotors[junction]
   passed = run.passing(junction)
-  prove takes_turns(passed.rotors, passed.exit_uses)
   prove every to: Int {
     uses_into(design.exits, passed.exit_uses, to)
       == uses_into(design.exits, run.exit_uses, to) + Int(place(design.exits[exit].route) == to)
@@ -202,15 +193,12 @@ proof fn whole_rounds_are_exact(design: Design, rounds: Int) {
   claim run.is_ahead_of(rolled(design, 0), design, rounds, run.landings)
   claim run.landings.size == rounds * design.proportions.total
 
-  unfold rolled(design, 0)
   stays_balanced(design, rounds * design.round)
   exits_are_in_round(design, run, run.rotors.size, rounds)
   exits_are_in_round(design, run, run.rotors.size, rounds - 1)
   cups_are_in_round(design, run, rounds)
-  cups_are_in_round(design, run, rounds - 1)
   total_is_in_round(run.cups, design.proportions.parts, rounds)
   total_is_in_round(run.cups, design.proportions.parts, rounds - 1)
-  prove every at in 0..run.exit_uses.size { run.exit_uses[at] == rounds * design.exits[at].share }
   prove every junction in 0..run.rotors.size {
     run.exit_uses[4 * junction] == run.exit_uses[4 * junction + 3] and run.rotors[junction] == 0
   }
@@ -228,8 +216,6 @@ proof fn rounds_go_alike(design: Design, rounds: Int, launches: Int) {
     whole_rounds_are_exact(design, rounds)
   } else {
     rounds_go_alike(design, rounds, launches - 1)
-    unfold rolled(design, launches)
-    unfold rolled(design, launches + rounds * design.round)
     marbles_go_alike(
       design,
       rolled(design, launches - 1 + rounds * design.round),
@@ -276,7 +262,6 @@ proof fn landings_are_kept(design: Design, sooner: Int, later: Int) {
 
   if sooner < later {
     landings_are_kept(design, sooner, later - 1)
-    unfold rolled(design, later)
     rolling_only_adds_landings(design, rolled(design, later - 1), 0)
   }
 }
@@ -294,7 +279,6 @@ proof fn strays_repeat(design: Design, launches: Int, time: Int) {
   first = rolled(design, design.round).landings
   whole_rounds_are_exact(design, 1)
   stays_balanced(design, design.round)
-  unfold rolled(design, 0)
   rounds_go_alike(design, 1, launches)
   landings_are_kept(design, launches, launches + design.round)
   prove run[..time] == first + run[..time - total]
@@ -321,7 +305,6 @@ proof fn first_round_strays_furthest(
     == furthest_by(seen, delivered, design.proportions)
 
   landings_are_kept(design, min(seen_launches, launches), max(seen_launches, launches))
-  prove seen.is_prefix_of(run)
   if delivered > 0 {
     first_round_strays_furthest(design, seen_launches, launches, delivered - 1)
     if total < delivered <= run.size {

@@ -64,7 +64,6 @@ proof fn one_cup_is_enough(was: Meter, now: Meter, cup: Int) {
     furthest_grows(before, landings, reading.delivered, reading.delivered, p)
   }
 
-  furthest_grows(before, landings, was.delivered, now.delivered, p)
   stray_counts(before, landings, now.delivered, p)
   stray_counts(landings, landings, now.delivered, p)
 }
@@ -83,8 +82,6 @@ pub proof fn readings_are_exact(
 
   prove every at in 0..readings.size {
     furthest_by(run, readings[at].delivered, proportions) <= readings[at].furthest
-  } by {
-    furthest_is_at_most(run, readings[at].delivered, readings[at].furthest, proportions)
   }
 }
 

@@ -31,7 +31,6 @@ pub proof fn trails_add_up(
 
   claim buckets.account_for(counts, starts, steps)
 
-  unfold buckets.account_for(counts, starts, steps)
   prove every k in 0..lane_count {
     every cup in 0..buckets.by_cup.size {
       total_in(counts, buckets.by_cup[cup], k)
@@ -39,17 +38,7 @@ pub proof fn trails_add_up(
     }
   } by {
     trail_adds_up(buckets, trails[k], starts.lane(k), cup)
-    totals_match(counts, buckets.by_cup[cup], k, trails[k])
   }
-}
-
-proof fn totals_match(counts: [Counts], buckets: [u16], k: Int, trail: [Int]) {
-  require 0 <= k < lane_count
-  require every bucket in buckets {
-    bucket < counts.size and counts[bucket][k] == trail.count_of(bucket)
-  }
-
-  claim total_in(counts, buckets, k) == buckets.sum(bucket => trail.count_of(bucket))
 }
 
 proof fn trail_adds_up(buckets: Buckets, trail: [Int], flips: Flips, cup: Int) {

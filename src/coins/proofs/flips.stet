@@ -18,15 +18,12 @@ proof fn one_more_field(was: u64, now: u64, width: Int, field: Int, flips: Flips
 
   claim is_packed(now, width, field + 1, flips)
 
-  unfold flips.scrambled_at(field)
-  prove (s1 <<% 2) +% s1 == s1 *% 5
   prove every place in 0..64 {
     has_bit(now, place)
       == (has_bit(was, place)
         or (place / width == field and has_bit(flips.scrambled_at(field), place % width)))
   } by {
     field_has_its_bits(was, s1 *% 5, width, width * field, place)
-    cases width
   }
 }
 

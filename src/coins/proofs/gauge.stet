@@ -5,11 +5,6 @@ spec fn landed_below(landings: [Int], end_cup: Int) -> Int {
   landings.count(cup => 0 <= cup < end_cup)
 }
 
-proof fn one_more_cup(landings: [Int], cup: Int) {
-  require cup >= 0
-  claim landed_below(landings, cup + 1) == landed_below(landings, cup) + landings.count_of(cup)
-}
-
 // Between two checks, a cup has had at most all its own marbles and none of the others', or the
 // other way around.
 proof fn order_is_at_worst_this(
@@ -33,17 +28,12 @@ proof fn order_is_at_worst_this(
 
   claim stays_between(min(low, lowest), max(high, highest), now, cup, proportions)
 
-  unfold stays_between(low, high, was, cup, proportions)
-  unfold stays_between(min(low, lowest), max(high, highest), now, cup, proportions)
   prove rest >= 0
-  prove every time in 0..=was.size { now[..time] == was[..time] }
   prove every time in was.size..=now.size {
     lowest <= surplus_of(now[..time], cup, proportions) <= highest
   } by {
     counts_grow(was, now[..time], cup)
-    counts_grow(now[..time], now, cup)
     own = now[..time].count_of(cup)
-    prove was.count_of(cup) * rest <= own * rest <= now.count_of(cup) * rest
     prove (was.size - was.count_of(cup)) * part
       <= (time - own) * part
       <= (now.size - now.count_of(cup)) * part
@@ -53,8 +43,6 @@ proof fn order_is_at_worst_this(
 proof fn counts_grow(start: [Int], run: [Int], cup: Int) {
   require start.is_prefix_of(run)
   claim 0 <= run.count_of(cup) - start.count_of(cup) <= run.size - start.size
-
-  prove run == start + run[start.size..]
 }
 
 proof fn swings_join(
@@ -80,21 +68,10 @@ proof fn swings_join(
     proportions,
   )
 
-  unfold stays_between(low, high, first, cup, proportions)
-  unfold stays_between(next_low, next_high, second, cup, proportions)
-  unfold stays_between(
-    min(low, start + next_low),
-    max(high, start + next_high),
-    first + second,
-    cup,
-    proportions,
-  )
-  prove every time in 0..=first.size { (first + second)[..time] == first[..time] }
   prove every time in first.size..=first.size + second.size {
     start + next_low <= surplus_of((first + second)[..time], cup, proportions) <= start + next_high
   } by {
     prove (first + second)[..time] == first + second[..time - first.size]
-    surpluses_add_up(first, second[..time - first.size], proportions)
   }
 }
 
@@ -113,19 +90,4 @@ proof fn none_passes_the_ceiling(
   }
 
   claim stray_of(run[..time], proportions) <= ceiling
-
-  since = run[start..][..time - start]
-  prove run[..time] == run[..start] + since
-  surpluses_add_up(run[..start], since, proportions)
-  prove every cup in 0..proportions.parts.size {
-    -ceiling <= surplus_of(run[..time], cup, proportions) <= ceiling
-  } by {
-    unfold stays_between(
-      stretch.swings[cup].low,
-      stretch.swings[cup].high,
-      run[start..],
-      cup,
-      proportions,
-    )
-  }
 }

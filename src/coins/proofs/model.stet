@@ -50,7 +50,6 @@ pub proof fn low_flips_decide(design: Design, flips: u64) {
   claim outlet_of(design, flips) == outlet_of(design, u64(u16.wrap(flips)))
 
   low = u64(u16.wrap(flips))
-  prove every level in 0..8 { turn_at(flips, level) == turn_at(low, level) } by { cases level }
   only_the_turns_matter(design, flips, low, 8)
   shares_shrink(design, flips, 8)
   an_outlet_is_the_end(design, flips, 8, 32)
@@ -81,7 +80,6 @@ pub proof fn takes_just_its_outlet(design: Design, flips: u64, exit: Int) {
   require level_of(design, exit / 4) < 32
   claim takes(design, flips, exit) == (outlet_of(design, flips) == exit)
 
-  unfold outlet_of(design, flips)
   takes_each_exit_on_its_way(design, flips, 32)
   if takes(design, flips, exit) {
     takes_no_other_exit(design, flips, exit)

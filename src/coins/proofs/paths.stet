@@ -33,7 +33,6 @@ proof fn unpacks(word: u64, field: Int, flips: Flips) {
   require 0 <= field < 4, is_packed(word, 16, 4, flips)
   claim u16.wrap(word >> (16 * field)) *% 9 == u16.wrap(flips.at(field))
 
-  unfold flips.at(field)
   same_bits(word, 16 * field, flips.scrambled_at(field))
 }
 

@@ -52,23 +52,9 @@ proof fn nine_times_a_number(number: u64, bit: Int) {
 
   spec a = has_bit(number, bit)
   spec b = has_bit(number, bit - 3)
-  claim bit > 3 or not carries_into(bit, number) by { cases bit }
-  claim has_bit(number *% 9, bit) == ((a != b) != carries_into(bit, number)) by { cases bit }
-  claim carries_into(bit + 1, number)
-      == ((a and b) or (carries_into(bit, number) and (a or b))) by {
-    cases bit
-  }
-
-  unfold carries_into(bit, number)
-  unfold carries_into(bit + 1, number)
-}
-
-proof fn adds_at_each_place(a: u64, b: u64, carry: u64, place: Int) {
-  claim has_bit(a ^ b ^ carry, place)
-    == ((has_bit(a, place) != has_bit(b, place)) != has_bit(carry, place))
-  claim has_bit((a & b) | (carry & (a | b)), place)
-    == ((has_bit(a, place) and has_bit(b, place))
-      or (has_bit(carry, place) and (has_bit(a, place) or has_bit(b, place))))
+  claim bit > 3 or not carries_into(bit, number)
+  claim has_bit(number *% 9, bit) == ((a != b) != carries_into(bit, number))
+  claim carries_into(bit + 1, number) == ((a and b) or (carries_into(bit, number) and (a or b)))
 }
 
 proof fn nine_times_the_planes(planes: [Row], k: Int, place: Int, number: u64, bit: Int) {
@@ -78,10 +64,7 @@ proof fn nine_times_the_planes(planes: [Row], k: Int, place: Int, number: u64, b
   claim has_bit(sum_plane(planes, k, bit), place) == has_bit(number *% 9, bit)
 
   nine_times_a_number(number, bit)
-  if bit >= 3 {
-    nine_times_the_planes(planes, k, place, number, bit - 1)
-    adds_at_each_place(planes[bit][k], planes[bit - 3][k], carry_plane(planes, k, bit), place)
-  }
+  if bit >= 3 { nine_times_the_planes(planes, k, place, number, bit - 1) }
 }
 
 proof fn planes_have_the_flips(
@@ -114,15 +97,10 @@ proof fn planes_have_the_flips(
   claim has_bits(planes, k, place, flips.at(launch_at(place, width)))
 
   number = flips.scrambled_at(launch_at(place, width))
-  unfold flips.at(launch_at(place, width))
   steps_add_up(flips, place % width * (64 / width), place / width)
   prove every bit in 0..width { has_bit(scrambled[bit][k], place) == has_bit(number, bit) } by {
     prove (place - place % width + bit) / width == place / width
-        and (place - place % width + bit) % width == bit by {
-      cases width
-    }
-
-    prove 0 <= place - place % width + bit < 64 and place / width < 64 / width by { cases width }
+      and (place - place % width + bit) % width == bit
   }
 
   prove every bit in 0..width { has_bit(planes[bit][k], place) == has_bit(number *% 9, bit) } by {
@@ -150,7 +128,6 @@ proof fn two_planes_make_a_turn(planes: [Row], k: Int, turn: Int, plane: u64, fl
   require plane == both_match(planes[turn / 4 * 2][k], planes[turn / 4 * 2 + 1][k], turn % 4)
   claim is_plane(plane, turn, flips, planes.size)
 
-  unfold is_plane(plane, turn, flips, planes.size)
   prove every place in 0..64 {
     has_bit(plane, place)
       == (turn_at(flips.at(launch_at(place, planes.size)), turn / 4) == turn % 4)
@@ -174,9 +151,7 @@ proof fn two_bits_make_a_turn(low: u64, high: u64, place: Int, flips: u64, level
   require 0 <= place < 64, 0 <= level < max_levels, 0 <= turn < 4
   require has_bit(low, place) == has_bit(flips, 2 * level),
     has_bit(high, place) == has_bit(flips, 2 * level + 1)
-  claim has_bit(both_match(low, high, turn), place) == (turn_at(flips, level) == turn) by {
-    cases turn
-  }
+  claim has_bit(both_match(low, high, turn), place) == (turn_at(flips, level) == turn)
 }
 
 // The group's first words have this turn's planes.
@@ -235,9 +210,6 @@ spec fn are_arrivals(
 proof fn all_get_to_the_top(group: Group, design: Design, starts: Lanes, width: Int) {
   require is_width(width), is_full(group)
   claim are_arrivals(group, 0, design, starts, width)
-
-  unfold are_arrivals(group, 0, design, starts, width)
-  prove every place in 0..64 { has_bit(u64.max_value(), place) }
 }
 
 // The two groups are for this exit's junction and its turn.
@@ -274,11 +246,6 @@ proof fn both_take_the_exit(
   spec flips = starts.lane(k).after(64 * word)
   claim has_bit(arrivals[word][k] & turns[word][k], place)
     == takes(design, flips.at(launch_at(place, width)), exit)
-
-  unfold are_arrivals(arrivals, exit / 4, design, starts, width)
-  unfold is_plane(turns[word][k], 4 * level_of(design, exit / 4) + exit % 4, flips, width)
-  prove has_bit(arrivals[word][k] & turns[word][k], place)
-    == (has_bit(arrivals[word][k], place) and has_bit(turns[word][k], place))
 }
 
 proof fn arrivals_follow(
@@ -298,7 +265,6 @@ proof fn arrivals_follow(
 
   claim are_arrivals(below, junction, design, starts, width)
 
-  unfold are_arrivals(below, junction, design, starts, width)
   prove every word in 0..group_size {
     every k in 0..lane_count {
       every place in 0..64 {
@@ -400,18 +366,6 @@ proof fn one_more_place(
   if rows > 0 {
     row = rows - 1
     one_more_place(outlet, design, flips, width, place, row)
-    prove places_in(row, place + 1, width)
-        == places_in(row, place, width) + Int(row == place % width) by {
-      cases width
-    }
-
-    prove if row == place % width {
-      row * (64 / width) + places_in(row, place, width) == launch_at(place, width) >= 0
-    } by {
-      cases width
-    }
-
-    unfold uses_of(outlet, design, flips, launch_at(place, width) + 1)
   }
 }
 

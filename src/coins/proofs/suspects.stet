@@ -11,13 +11,6 @@ spec fn have_risen(was: [Reading], now: [Reading]) -> Bool {
   }
 }
 
-proof fn shows_still(was: [Reading], now: [Reading], run: [Int], design: Design) {
-  require have_risen(was, now)
-  claim every time in 0..=run.size {
-    if show(was, run[..time], design.proportions) { show(now, run[..time], design.proportions) }
-  }
-}
-
 proof fn they_stay_shown(
   suspects: [Suspect],
   was: [Reading],
@@ -27,8 +20,6 @@ proof fn they_stay_shown(
 ) {
   require have_risen(was, now), are_shown(suspects, was, run, design)
   claim are_shown(suspects, now, run, design)
-
-  shows_still(was, now, run, design)
 }
 
 proof fn all_groups_are_shown(
@@ -45,33 +36,6 @@ proof fn all_groups_are_shown(
   }
 }
 
-proof fn nothing_is_lost(
-  suspects: [Suspect],
-  was: [Reading],
-  now: [Reading],
-  run: [Int],
-  design: Design,
-) {
-  require are_updated(was, now, run, design.proportions), are_open(suspects, was, run, design)
-  claim are_open(suspects, now, run, design)
-  claim every time in 0..=run.size {
-    if account_for(time, suspects, was, run, design) {
-      account_for(time, suspects, now, run, design)
-    }
-  }
-
-  shows_still(was, now, run, design)
-}
-
-proof fn settled(suspects: [Suspect], was: [Reading], now: [Reading], run: [Int], design: Design) {
-  require have_risen(was, now), are_shown(suspects, now, run, design)
-  claim every time in 0..=run.size {
-    if account_for(time, suspects, was, run, design) { show(now, run[..time], design.proportions) }
-  }
-
-  shows_still(was, now, run, design)
-}
-
 proof fn lane_comes_next(lanes: [List<Int>], k: Int, run: [Int], start: Int) {
   require 0 <= k < lanes.size
 
@@ -85,8 +49,6 @@ proof fn lane_comes_next(lanes: [List<Int>], k: Int, run: [Int], start: Int) {
   prove every end in k + 1..=lanes.size {
     joined(lanes, 0, k + 1).is_prefix_of(joined(lanes, 0, end))
   }
-
-  prove joined(lanes, 0, k + 1) == joined(lanes, 0, k) + lanes[k]
 }
 
 pub proof fn the_run_goes_on(
@@ -102,11 +64,5 @@ pub proof fn the_run_goes_on(
     if account_for(time, suspects, readings, start, design) {
       account_for(time, suspects, readings, run, design)
     }
-  }
-
-  prove every time in 0..=start.size { start[..time] == run[..time] }
-  prove every suspect in suspects { suspect.is_open(readings, run, design) } by {
-    prove run[suspect.start.delivered..suspect.end(design)]
-      == start[suspect.start.delivered..suspect.end(design)]
   }
 }
