@@ -54,8 +54,14 @@ fn Scale.row_of(self, stray: F64) -> Int {
 
 fn Scale.margin(self, row: Int) -> Text {
   if row % @rows_per_decade != 0 { return " ".repeat(label_width) + " │" }
-  label = if row == 0 { "≤ 0.1" } else { 10.pow(row / @rows_per_decade - 1).with_commas() }
+  label = if row == 0 { "≤ 0.1" } else { stray_label(10.pow(row / @rows_per_decade - 1)) }
   label.pad_start(label_width) + " ┤"
+}
+
+// A label that's too wide would push its row's marks out of their columns.
+fn stray_label(marbles: Int) -> Text {
+  in_full = marbles.with_commas()
+  if in_full.size <= label_width { in_full } else { short_number(marbles) }
 }
 
 // Has a tick for the last marble, and for each power of ten whose label has room before it.
