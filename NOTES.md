@@ -24,6 +24,7 @@
 - There's always at least one junction, even for a single cup.
 - A stray is the number of marbles by which one cup is above or below its ideal share of those
   delivered. The chart shows the furthest so far, so its lines never fall.
+- On the chart, a label of a million or more is shortened, as in 1M.
 - In the tables, a number without decimals is exact. Any other is rounded to two places, so "+0.00"
   is a near miss.
 - The heading gives the number of cups if the proportions would take more than 40 characters.

@@ -87,27 +87,56 @@ the report.
   could hold a furthest stray are gone over marble by marble. src/coins/survey.stet explains how.
 
 ## What's proved
-These hold for any proportions and any number of marbles within the limits, in a run that finishes.
-- The junctions form a tree, with four exits each.
-- With rotors, every marble ends in exactly one cup, and none can circle forever.
-- With rotors, the cups hold precisely the requested proportions whenever the number delivered is a
-  multiple of their sum. In between, each cup holds no less than at the multiple before, and no more
-  than at the next.
-- With rotors, no junction's exits ever differ in use by more than one.
+These hold for any proportions, seed and number of marbles within the limits, in a run that finishes.
+They're about the numbers that each run works out, and stop short of the tables and the chart that
+print them.
 
-src/proofs/rotors.stet explains why rotors are exact. Past the first round, these are proved of the
-counts that are added on. That rolling every marble would give the same counts is only tested.
+**The design**
+- The junctions form a tree with four exits each, and each cup's outlets add up to its part.
+- The drawing shows that tree: one line for each outlet, in order, with its branches, its cup and its
+  share. That the shares line up in a column is only tested.
+
+**With rotors**
+- Every marble ends in exactly one cup, and none can circle forever.
+- The cups hold precisely the requested proportions whenever the number delivered is a multiple of
+  their sum. In between, each cup holds no less than at the multiple before, and no more than at the
+  next.
+- No junction's exits ever differ in use by more than one.
+- A round leaves every rotor where it began. The cups and the exits' uses that are added on are just
+  what rolling every marble would give, and no later round strays further than the first.
+
+**With coins**
+- Every marble ends in exactly one cup. The cups hold just what they would if the seed's launches were
+  rolled one at a time, however the run was cut into chunks and counted.
+- Of all the ways that a launch's flips can fall, each cup gets exactly its part in every round's
+  worth. So fair flips give each cup its share on average.
+
+**With both**
+- Each of the chart's 61 readings is exactly the furthest that any cup had strayed, after any marble up
+  to then. None is missed and none is made up, and the last reading is at the last marble. That covers
+  the meter, the gauge's ceilings and the clearing of suspects.
+
+To see what these mean exactly, read the claims on `draw`, `rotors.run` and `coins.run`, and their
+models in src/course.stet, src/rotors.stet and src/coins/model.stet. src/proofs/rotors.stet explains why
+rotors are exact, and src/coins/fairness.stet why the coins are fair.
+
+## What's checked as it runs
+The proofs rely on three checks. If one failed, the program would stop without printing the results.
+That they pass is only tested.
+- The flips skip ahead correctly: each lane and each chunk starts where the one before it ended.
+- When launches are counted by their paths, every path's bucket has that path's outlet.
+- The readings' times, which come from floating point, are in order from the first marble to the last.
 
 ## What's only tested
-- That with coins, too, every marble ends in exactly one cup.
-- That both runs give just what a plain version does, which rolls each marble through each junction.
-  The plain versions are in src/rotors.tests and src/coins.tests, and test/long-runs.sh checks the
-  reports of long runs.
-- Reading the command line, and all that's printed: the drawing, the tables and the chart.
-- That the design has no more outlets than it needs.
-- That the coins are fair, and that the furthest stray is found at whichever marble it happens.
+- That the flips are the library's xoshiro256** and behave like true chance, and that a run with coins
+  ends.
+- The coins' launches from the top and their widest gap. Both runs are compared in full with plain
+  versions in src/rotors.tests and src/coins.tests, and test/long-runs.sh checks long runs' reports.
+- Reading the command line, the headings, the tables, and where the chart puts each reading.
+- That the readings are evenly spaced, and that the design has no more outlets than it needs.
 - That the program doesn't crash. Its indexes and arithmetic are proved safe, or checked as it runs.
-- That a seed gives the same report on 1 to 16 cores, in test/cores.sh, and with and without AVX-512,
-  in test/processors.sh.
+- That a seed gives the same report on any number of cores, in test/cores.sh, and with and without
+  AVX-512, in test/processors.sh. That one needs Valgrind, and is skipped without it.
 - Speed, in test/ten-million.sh. slow/billion.sh runs the largest input.
-- That a billion marbles take no more memory than a hundred million, in test/memory.sh.
+- That a billion marbles take no more memory than a hundred million, give or take 300 KB of noise, in
+  test/memory.sh. That one needs GNU time, and is skipped without it.
