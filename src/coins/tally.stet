@@ -105,17 +105,14 @@ pub simd fn Tally.count(self, chunk: Chunk) -> Counted {
   Counted { gauge: checker.gauge, counts, starts, end: lanes.lane(lane_count - 1) }
 }
 
-// This suits any design. Each exit has a bucket.
-inline fn count_by_table(
-  outlets: Outlets,
-  edit lanes: Lanes,
-  edit checker: Checker,
-) -> List<Counts> {
+// This suits any design. Each exit has a bucket. If it's inlined, AVX2 runs out of registers.
+simd fn count_by_table(outlets: Outlets, edit lanes: Lanes, edit checker: Checker) -> List<Counts> {
   proved require checker.steps_done == 0 and checker.starts == lanes
   proved require checker.buckets.design == outlets.design and has_every_exit(checker.buckets)
   claim checker.is_at(checker.chunk.steps(), old checker)
     and lanes.are_after(checker.chunk.steps(), old lanes)
 
+  simd512.enable()
   spec exits = checker.buckets.outlets
   var counts = List.filled(outlets.design.exits.size, [u16(0); lane_count])
   for done in 0..checker.chunk.steps() {
