@@ -90,6 +90,12 @@ test "the seed that's printed repeats the run" with scenarios {
   })
 }
 
+test "it delivers 10,000 marbles by default" with scenarios {
+  with_tool(() => {
+    expect run_command("5:3:1").stdout.contains("After 10,000 marbles\n")
+  })
+}
+
 test "a bad command line is refused, with the reason" with scenarios {
   with_tool(() => {
     expect is_refused("", "give at least one proportion above 0")
