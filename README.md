@@ -77,8 +77,8 @@ on four cores with AVX-512. Without AVX-512 they're up to three times as long.
 | 1:10:45:120:210:252:210:120:45:10:1 | 18 | 14 ms | 2 MB |
 | 5:3:1 | 3 | 15 ms | 2 MB |
 
-A billion marbles take about the same memory. Set `STET_CORES` to use fewer cores, which never changes
-the report.
+Memory levels off by about ten million marbles, so a billion take about the same. Set `STET_CORES` to
+use fewer cores, which never changes the report.
 
 - The rotors are rolled for one round, which delivers the proportions' sum and leaves every rotor where
   it began. Later rounds go just the same way, so they're added on. A large sum is therefore slow, and
@@ -92,7 +92,8 @@ They're about the numbers that each run works out, and stop short of the tables 
 print them.
 
 **The design**
-- The junctions form a tree with four exits each, and each cup's outlets add up to its part.
+- The junctions form a tree with four exits each, and the cups' shares of the launches are in the
+  requested proportions.
 - The drawing shows that tree: one line for each outlet, in order, with its branches, its cup and its
   share. That the shares line up in a column is only tested.
 
@@ -133,10 +134,15 @@ That they pass is only tested.
 - The coins' launches from the top and their widest gap. Both runs are compared in full with plain
   versions in src/rotors.tests and src/coins.tests, and test/long-runs.sh checks long runs' reports.
 - Reading the command line, the headings, the tables, and where the chart puts each reading.
-- That the readings are evenly spaced, and that the design has no more outlets than it needs.
+- That the readings are evenly spaced.
+- That a design is always found, that it's for the proportions in lowest terms, and that each share is
+  made of the fewest outlets. It isn't always the smallest exact design, since other shares may need
+  fewer.
 - That the program doesn't crash. Its indexes and arithmetic are proved safe, or checked as it runs.
-- That a seed gives the same report on any number of cores, in test/cores.sh, and with and without
-  AVX-512, in test/processors.sh. That one needs Valgrind, and is skipped without it.
+- That a seed gives the same report on different numbers of cores, in test/cores.sh. It can't try more
+  than the machine has.
+- That a seed gives the same report with AVX-512 and with AVX2, in test/processors.sh. That one needs
+  Valgrind, and is skipped without it. Older processors and ARM aren't compared.
 - Speed, in test/ten-million.sh. slow/billion.sh runs the largest input.
 - That a billion marbles take no more memory than a hundred million, give or take 300 KB of noise, in
   test/memory.sh. That one needs GNU time, and is skipped without it.

@@ -58,7 +58,7 @@ test "the junctions form a tree that gives each cup its part" (parts: Parts) {
 }
 
 // An amount can't be made from fewer powers of four than its digits add up to.
-test "no outlet could be saved" (parts: Parts) {
+test "each share is made of the fewest outlets" (parts: Parts) {
   asked = Proportions(parts + [1, 1])
   design = Design(asked)
   expect design.exits.count(exit => exit.route is not :junction(_))

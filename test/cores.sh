@@ -1,6 +1,7 @@
 #!/bin/sh
 # A seed gives the same report on any number of cores. Only the built program can show that, since
-# `stet test` runs a parallel loop's passes in order.
+# `stet test` runs a parallel loop's passes in order. STET_CORES is only a limit, so no run here has
+# more cores than the machine does.
 set -eu
 
 check() {
