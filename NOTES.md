@@ -4,6 +4,12 @@
 - The spec has junctions "that flip coins", but a junction has four exits. Here a junction flips two
   fair coins for each marble, so that each exit is equally likely, and both runs use one design.
 - The spec doesn't say whether 0 is a proportion. Here it is: that cup is listed and stays empty.
+- The spec wants "memory that doesn't grow with the marble count". Here it has a ceiling, but it rises
+  until about ten million marbles: from 2 to 3 MB for 250 cups, and from 2 to 7.5 MB for some designs
+  with 1,000. Is that enough? Rolling the coins one marble at a time would keep it flat, but be slower.
+- The spec doesn't ask for the fewest junctions, and the design doesn't always have them. 2:3 gets
+  three, though two are exact if their exits are in the right order: B, A, B and the second junction,
+  which has A, B, A and the top. Should it search for such designs?
 
 ## Rules that must always hold
 1. Every marble ends in exactly one cup. None is lost, counted twice or left circling.
