@@ -1,0 +1,47 @@
+// Runs the coins many times on one design, and keeps what the report needs of each run.
+import parallel
+import ./coins
+import ./design { Design }
+import ./outcome { Marbles, Outcome }
+import ./stray { Reading }
+
+pub type RunCount = Int where 1 <= it <= 10_000, "has to be from 1 to 10000"
+
+// An outcome has a number for every cup and every exit, so only this many are held at once.
+const runs_per_batch = 32
+
+pub data Run { seed: u64, launches: Int, widest_gap: Int, readings: List<Reading> }
+
+// One cup's final counts, over all the runs.
+pub data CupCounts { lowest: Int, sum: Int, highest: Int }
+
+// The runs are in the order of their seeds, from the first.
+pub data Series { runs: List<Run>, cups: List<CupCounts> }
+
+pub fn run(design: Design, marbles: Marbles, first_seed: u64, count: RunCount) -> Series {
+  no_counts = CupCounts { lowest: Int.max_value(), sum: 0, highest: Int.min_value() }
+  var series = Series { runs: [], cups: List.filled(design.cup_count(), no_counts) }
+  seeds = List.filled_by(count, at => first_seed +% u64(at))
+  for batch in seeds.chunks(runs_per_batch) {
+    outcomes = parallel.map(batch, seed => coins.run(design, marbles, seed))
+    for at, outcome in outcomes { series.add(batch[at], outcome) }
+  }
+
+  series
+}
+
+fn Series.add(edit self, seed: u64, outcome: Outcome) {
+  @runs.push(Run {
+    seed,
+    launches: outcome.launches(),
+    widest_gap: outcome.widest_gap(),
+    readings: outcome.readings,
+  })
+
+  for cup, edit counts in @cups {
+    held = outcome.cups[cup]
+    counts.lowest = min(counts.lowest, held)
+    counts.sum += held
+    counts.highest = max(counts.highest, held)
+  }
+}
