@@ -1,4 +1,5 @@
 // What a run leaves behind, whichever kind of junction it had.
+import ./proportions { Proportions }
 import ./stray { Reading }
 
 pub const max_marbles = 1_000_000_000
@@ -18,6 +19,17 @@ pub fn Outcome.launches(self) -> Int { @exit_uses[..4].sum() }
 // This is in marbles times the proportions' total, as a Reading is.
 pub fn Outcome.furthest_stray(self) -> Int { @readings[@readings.size - 1].furthest }
 
+// Returns how far the furthest cup is from its ideal at the last marble, in the same unit.
+pub fn Outcome.last_stray(self, proportions: Proportions) -> Int {
+  delivered = @cups.sum()
+  var most = 0
+  for cup, part in proportions.parts {
+    most = max(most, (@cups[cup] * proportions.total - delivered * part).abs())
+  }
+
+  most
+}
+
 // Returns the largest difference in use between two exits of one junction.
 pub fn Outcome.widest_gap(self) -> Int {
   var widest = 0
@@ -34,4 +46,10 @@ pub fn Outcome.widest_gap(self) -> Int {
 test "exits are only compared within a junction" {
   outcome = Outcome { cups: [], exit_uses: [90, 91, 90, 92, 1, 4, 0, 3], readings: [] }
   expect outcome.widest_gap() == 4 and outcome.launches() == 363
+}
+
+test "the last stray is the furthest cup's, whether that's above or below" {
+  (cups, thirds) = each(([3, 3, 3], 0), ([2, 5, 2], 6), ([4, 4, 1], 6), ([1, 0, 0], 2))
+  outcome = Outcome { cups, exit_uses: [], readings: [] }
+  expect outcome.last_stray(Proportions([1, 1, 1])) == thirds
 }

@@ -10,7 +10,15 @@ pub type RunCount = Int where 1 <= it <= 10_000, "has to be from 1 to 10000"
 // An outcome has a number for every cup and every exit, so only this many are held at once.
 const runs_per_batch = 32
 
-pub data Run { seed: u64, launches: Int, widest_gap: Int, readings: List<Reading> }
+// The strays are in marbles times the proportions' total, as a Reading's is, so they're exact.
+pub data Run {
+  seed: u64,
+  furthest_stray: Int,
+  last_stray: Int,
+  launches: Int,
+  widest_gap: Int,
+  readings: List<Reading>,
+}
 
 // One cup's final counts, over all the runs.
 pub data CupCounts { lowest: Int, sum: Int, highest: Int }
@@ -24,15 +32,17 @@ pub fn run(design: Design, marbles: Marbles, first_seed: u64, count: RunCount) -
   seeds = List.filled_by(count, at => first_seed +% u64(at))
   for batch in seeds.chunks(runs_per_batch) {
     outcomes = parallel.map(batch, seed => coins.run(design, marbles, seed))
-    for at, outcome in outcomes { series.add(batch[at], outcome) }
+    for at, outcome in outcomes { series.add(batch[at], outcome, design) }
   }
 
   series
 }
 
-fn Series.add(edit self, seed: u64, outcome: Outcome) {
+fn Series.add(edit self, seed: u64, outcome: Outcome, design: Design) {
   @runs.push(Run {
     seed,
+    furthest_stray: outcome.furthest_stray(),
+    last_stray: outcome.last_stray(design.proportions),
     launches: outcome.launches(),
     widest_gap: outcome.widest_gap(),
     readings: outcome.readings,
