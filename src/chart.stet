@@ -1,5 +1,6 @@
-// Charts how far the two runs strayed, with a column for each reading. Both axes are logarithmic,
-// since the coins can end up thousands of times further out than the rotors.
+// Charts how far the runs strayed, with a column for each reading. Both axes are logarithmic, since
+// the coins can end up thousands of times further out than the rotors.
+import ./ranking { Spread }
 import ./stray { Reading }
 
 const label_width = 8
@@ -7,20 +8,28 @@ const label_width = 8
 // The bottom row is for a tenth of a marble or less, and the top one for a power of ten.
 type Scale { decades: Int, rows_per_decade: Int }
 
+// A single run's range is all under its own marks, so it gets no dots.
+pub fn single_run(readings: [Reading]) -> List<Spread> {
+  readings.map(reading => Spread.of([reading.furthest]))
+}
+
 // `total` is the proportions' sum, which the readings are scaled by.
-pub fn plot(rotors: [Reading], coins: [Reading], total: Int) -> Text {
+pub fn plot(rotors: [Reading], coins: [Spread], total: Int) -> Text {
   require rotors.size == coins.size, rotors.size > 0
 
   last = rotors.size - 1
-  scale = Scale(F64(max(rotors[last].furthest, coins[last].furthest)) / F64(total))
+  scale = Scale(F64(max(rotors[last].furthest, coins[last].highest)) / F64(total))
   rotor_rows = rotors.map(reading => scale.row_of(F64(reading.furthest) / F64(total)))
-  coin_rows = coins.map(reading => scale.row_of(F64(reading.furthest) / F64(total)))
+  coin_rows = coins.map(spread => scale.row_of(F64(spread.median) / F64(total)))
+  lowest_rows = coins.map(spread => scale.row_of(F64(spread.lowest) / F64(total)))
+  highest_rows = coins.map(spread => scale.row_of(F64(spread.highest) / F64(total)))
 
   var text = ""
   for row in reverse 0..scale.row_count() {
     var line = scale.margin(row)
     for column in 0..=last {
-      line.add(mark(rotor_rows[column] == row, coin_rows[column] == row))
+      is_in_range = lowest_rows[column] <= row <= highest_rows[column]
+      line.add(mark(rotor_rows[column] == row, coin_rows[column] == row, is_in_range))
     }
 
     text.add("{line.trim_end()}\n")
@@ -29,11 +38,12 @@ pub fn plot(rotors: [Reading], coins: [Reading], total: Int) -> Text {
   text + marble_axis(rotors.map(reading => reading.delivered))
 }
 
-table mark(has_rotors: Bool, has_coins: Bool) -> Str {
-  true  | true  => "*"
-  true  | false => "o"
-  false | true  => "x"
-  false | false => " "
+table mark(has_rotors: Bool, has_coins: Bool, is_in_range: Bool) -> Str {
+  true  | true  | _     => "*"
+  true  | false | _     => "o"
+  false | true  | _     => "x"
+  false | false | true  => "·"
+  false | false | false => " "
 }
 
 pub const legend = "o rotors   x coins   * both"

@@ -21,7 +21,7 @@ test "a stray is drawn beside its own label" {
 
 test "the label for a far stray leaves its mark in its column" {
   near = [Reading { delivered: 1_000_000_000, furthest: 0 }]
-  far = [Reading { delivered: 1_000_000_000, furthest: 68_129_207 }]
+  far = single_run([Reading { delivered: 1_000_000_000, furthest: 68_129_207 }])
   expect plot(near, far, 1).lines()[0] == "    100M ┤x"
   expect plot(near, far, 100).lines()[0] == "      1M ┤x"
 }
@@ -41,11 +41,12 @@ test "each column has one mark for each run, and fits a terminal" (
   marbles = 1 + Int(extra)
   picture = plot(
     rotors.run(design, marbles).readings,
-    coins.run(design, marbles, seed).readings,
+    single_run(coins.run(design, marbles, seed).readings),
     design.proportions.total,
   )
   expect picture.count("o") + picture.count("*") == 61
   expect picture.count("x") + picture.count("*") == 61
+  expect not picture.contains("·")
   expect picture.lines().all(line => line.char_count() <= 80)
 }
 
@@ -60,7 +61,7 @@ test "each mark is in the row that's nearest to its own run's stray" (
   times = [1, 10, 100, 1000, 10_000, 100_000]
   rotor_readings = times.map(delivered => Reading { delivered, furthest: by_rotors })
   coin_readings = List.filled_by(6, at => Reading { delivered: times[at], furthest: strays[at] })
-  lines = plot(rotor_readings, coin_readings, scale).lines().map(line => "{line}")
+  lines = plot(rotor_readings, single_run(coin_readings), scale).lines().map(line => "{line}")
   bottom = lines.size - 3
   label = lines[0].cut_text("┤").0.trim().replace(",", "").replace("M", "e6").replace("B", "e9")
   top = label.to_float() else panic("the top row has a label")
@@ -77,4 +78,25 @@ test "each mark is in the row that's nearest to its own run's stray" (
       expect (height - (stray.log10() + 1.0) * rows_per_decade).abs() <= 0.5001
     }
   }
+}
+
+// Returns the marks in a chart of one column, from the bottom row up.
+fn column_of(by_rotors: Int, by_coins: [Int], total: Int) -> Text {
+  picture = plot([Reading { delivered: 1, furthest: by_rotors }], [Spread.of(by_coins)], total)
+  lines = picture.lines()
+  var marks = ""
+  for line in reverse lines[..lines.size - 2] {
+    marks.push_char(line.char_list().get(label_width + 2) else ' ')
+  }
+
+  marks
+}
+
+// These strays are in tenths of a marble.
+test column_of {
+  1, [10, 32, 100], 10   => "o       ····x····"
+  10, [0, 32, 56], 10    => "········o···x··  "
+  32, [10, 32, 56], 10   => "        ····*··  "
+  100, [3, 3, 6, 10], 10 => "    x····       o"
+  1, [10, 10, 1000], 10  => "o    x··········"
 }

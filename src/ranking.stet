@@ -15,6 +15,15 @@ pub fn rank(strays: [Int]) -> Ranking {
   Ranking { best: order[0], median: order[last / 2], worst: order[last] }
 }
 
+pub data Spread { lowest: Int, median: Int, highest: Int }
+
+pub fn Spread.of(strays: [Int]) -> Spread {
+  require strays.size > 0
+
+  Ranking { best, median, worst } = rank(strays)
+  Spread { lowest: strays[best], median: strays[median], highest: strays[worst] }
+}
+
 // How many runs strayed less than the rotors, as far, and further.
 pub data Score { less: Int, as_far: Int, further: Int }
 

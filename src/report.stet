@@ -71,7 +71,7 @@ pub fn chart_strays(design: Design, rotors: Outcome, coins: Outcome) -> Text {
   """
     The furthest that any cup had strayed from its ideal, in marbles
 
-    {chart.plot(rotors.readings, coins.readings, design.proportions.total)}
+    {chart.plot(rotors.readings, chart.single_run(coins.readings), design.proportions.total)}
               {chart.legend}        marbles delivered (log scales)
 
     """

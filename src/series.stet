@@ -3,7 +3,8 @@ import parallel
 import ./coins
 import ./design { Design }
 import ./outcome { Marbles, Outcome }
-import ./stray { Reading }
+import ./ranking { Spread }
+import ./stray { Reading, reading_count }
 
 pub type RunCount = Int where 1 <= it <= 10_000, "has to be from 1 to 10000"
 
@@ -54,4 +55,9 @@ fn Series.add(edit self, seed: u64, outcome: Outcome, design: Design) {
     counts.sum += held
     counts.highest = max(counts.highest, held)
   }
+}
+
+// Returns the spread of the runs' strays at each reading. Its median needn't follow any one run.
+pub fn Series.spreads(self) -> List<Spread> {
+  List.filled_by(reading_count, at => Spread.of(@runs.map(found => found.readings[at].furthest)))
 }

@@ -20,6 +20,14 @@ fn expect_same_as_alone(design: Design, marbles: Marbles, first_seed: u64, count
     held = outcomes.map(outcome => outcome.cups[cup]).sorted()
     expect counts == CupCounts { lowest: held[0], sum: held.sum(), highest: held[count - 1] }
   }
+
+  spreads = series.spreads()
+  expect spreads.size == 61
+  for at, spread in spreads {
+    strays = outcomes.map(outcome => outcome.readings[at].furthest).sorted()
+    median = strays[count.ceil_div(2) - 1]
+    expect spread == Spread { lowest: strays[0], median, highest: strays[count - 1] }
+  }
 }
 
 test "each run is the one that its seed gives alone" (parts: SmallParts, extra: u8, seed: u64) {
