@@ -13,6 +13,13 @@ pub data Outcome {
   readings: List<Reading>,  // How far the cups had strayed, at points along the way.
 }
 
+// A run's column in the report's summary.
+pub data Summary { furthest_stray: Int, launches: Int, widest_gap: Int }
+
+pub fn Outcome.summary(self) -> Summary {
+  Summary { furthest_stray: @furthest_stray(), launches: @launches(), widest_gap: @widest_gap() }
+}
+
 // Every launch goes through the top junction once.
 pub fn Outcome.launches(self) -> Int { @exit_uses[..4].sum() }
 

@@ -3,7 +3,7 @@ import unicode
 import ./chart
 import ./design { Design }
 import ./drawing
-import ./outcome { Marbles, Outcome }
+import ./outcome { Marbles, Outcome, Summary }
 import ./proportions { Proportions, Total }
 
 pub fn describe_design(asked: Proportions, design: Design) -> Text {
@@ -31,33 +31,16 @@ pub fn compare_cups(
   coins: Outcome,
 ) -> Text {
   var rows: List<List<Text>> = [["cup", "part", "ideal", "rotors", "off by", "coins", "off by"]]
-  for cup, part in asked.parts {
-    ideal = marbles * part
-    rows.push([
-      drawing.cup_name(cup),
-      part.with_commas(),
-      fraction(ideal, asked.total),
-      rotors.cups[cup].with_commas(),
-      signed_fraction(rotors.cups[cup] * asked.total - ideal, asked.total),
-      coins.cups[cup].with_commas(),
-      signed_fraction(coins.cups[cup] * asked.total - ideal, asked.total),
-    ])
+  for cup in 0..asked.parts.size {
+    rows.push(
+      goal_cells(asked, marbles, cup)
+        + count_cells(asked, marbles, cup, rotors)
+        + count_cells(asked, marbles, cup, coins)
+    )
   }
 
-  summary: List<List<Text>> = [
-    ["", "rotors", "coins"],
-    [
-      "furthest that a cup ever strayed, in marbles",
-      fraction(rotors.furthest_stray(), design.proportions.total),
-      fraction(coins.furthest_stray(), design.proportions.total),
-    ],
-    ["launches from the top", rotors.launches().with_commas(), coins.launches().with_commas()],
-    [
-      "widest gap in use between a junction's exits",
-      rotors.widest_gap().with_commas(),
-      coins.widest_gap().with_commas(),
-    ],
-  ]
+  var summary: List<List<Text>> = [["", "rotors", "coins"]]
+  summary += summary_rows(design, [rotors.summary(), coins.summary()])
 
   """
     After {marbles.with_noun("marble")}
@@ -65,6 +48,30 @@ pub fn compare_cups(
     {labeled_rows(rows)}
     {labeled_rows(summary)}
     """
+}
+
+// Returns a cup's name, its part and its ideal.
+fn goal_cells(asked: Proportions, marbles: Marbles, cup: Size) -> List<Text> {
+  part = asked.parts[cup]
+  [drawing.cup_name(cup), part.with_commas(), fraction(marbles * part, asked.total)]
+}
+
+// Returns what a cup holds, and how far that's off.
+fn count_cells(asked: Proportions, marbles: Marbles, cup: Size, outcome: Outcome) -> List<Text> {
+  held = outcome.cups[cup]
+  surplus = held * asked.total - marbles * asked.parts[cup]
+  [held.with_commas(), signed_fraction(surplus, asked.total)]
+}
+
+fn summary_rows(design: Design, runs: [Summary]) -> List<List<Text>> {
+  strays = runs.map(run => fraction(run.furthest_stray, design.proportions.total))
+  launches = runs.map(run => run.launches.with_commas())
+  gaps = runs.map(run => run.widest_gap.with_commas())
+  [
+    ["furthest that a cup ever strayed, in marbles"] + strays,
+    ["launches from the top"] + launches,
+    ["widest gap in use between a junction's exits"] + gaps,
+  ]
 }
 
 pub fn chart_strays(design: Design, rotors: Outcome, coins: Outcome) -> Text {

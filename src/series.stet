@@ -2,7 +2,7 @@
 import parallel
 import ./coins
 import ./design { Design }
-import ./outcome { Marbles, Outcome }
+import ./outcome { Marbles, Outcome, Summary }
 import ./ranking { Spread }
 import ./stray { Reading, reading_count }
 
@@ -12,14 +12,7 @@ pub type RunCount = Int where 1 <= it <= 10_000, "has to be from 1 to 10000"
 const runs_per_batch = 32
 
 // The strays are in marbles times the proportions' total, as a Reading's is, so they're exact.
-pub data Run {
-  seed: u64,
-  furthest_stray: Int,
-  last_stray: Int,
-  launches: Int,
-  widest_gap: Int,
-  readings: List<Reading>,
-}
+pub data Run { seed: u64, summary: Summary, last_stray: Int, readings: List<Reading> }
 
 // One cup's final counts, over all the runs.
 pub data CupCounts { lowest: Int, sum: Int, highest: Int }
@@ -42,10 +35,8 @@ pub fn run(design: Design, marbles: Marbles, first_seed: u64, count: RunCount) -
 fn Series.add(edit self, seed: u64, outcome: Outcome, design: Design) {
   @runs.push(Run {
     seed,
-    furthest_stray: outcome.furthest_stray(),
+    summary: outcome.summary(),
     last_stray: outcome.last_stray(design.proportions),
-    launches: outcome.launches(),
-    widest_gap: outcome.widest_gap(),
     readings: outcome.readings,
   })
 

@@ -9,8 +9,7 @@ fn expect_same_as_alone(design: Design, marbles: Marbles, first_seed: u64, count
   for found in series.runs {
     alone = coins.run(design, marbles, seed)
     expect found.seed == seed and found.readings == alone.readings
-    expect found.launches == alone.launches() and found.widest_gap == alone.widest_gap()
-    expect found.furthest_stray == alone.furthest_stray()
+    expect found.summary == alone.summary()
     expect found.last_stray == alone.last_stray(design.proportions)
     outcomes.push(alone)
     seed = if seed == u64.max_value() { 0 } else { seed + 1 }
