@@ -47,6 +47,7 @@ table mark(has_rotors: Bool, has_coins: Bool, is_in_range: Bool) -> Str {
 }
 
 pub const legend = "o rotors   x coins   * both"
+pub const range_legend = "The x is the coin runs' median, and the dots are their range."
 
 fn Scale.new(highest: F64) -> Scale {
   var decades = 1

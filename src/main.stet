@@ -1,4 +1,4 @@
-// marbles [-n N] [--seed N] PROPORTION...
+// marbles [-n N] [--runs K] [--seed N] PROPORTION...
 //
 // Reads the command line and prints the report. No other module does any input or output.
 import cli
@@ -6,21 +6,23 @@ import io
 import system
 import ./coins
 import ./design { Design }
-import ./outcome { Marbles }
+import ./outcome { Marbles, max_marbles }
 import ./proportions { Proportions }
 import ./report
 import ./rotors
+import ./series { RunCount }
 
 // Designs a marble run that fills cups in the given proportions, such as 5:3:1, and runs it
-// once with rotors and once with coin flips.
+// once with rotors and once or more with coin flips.
 data Options {
   proportions: List<Text>,    // a whole number for each cup, as in 5 3 1 or 5:3:1
   marbles: Marbles = 10_000,  // how many marbles to deliver
+  runs: RunCount = 1,         // how many times to run the coins, each with the next seed
   seed: u64?,                 // repeat an earlier run's coin flips
-}
+} where runs * marbles <= max_marbles, "--runs times --marbles can be at most a billion"
 
 Options is cli.Cli {
-  proportions as "PROPORTION", marbles as "-n --marbles N", seed as "--seed N"
+  proportions as "PROPORTION", marbles as "-n --marbles N", runs as "--runs K", seed as "--seed N"
 }
 
 fn main() -> u8 {
@@ -30,7 +32,7 @@ fn main() -> u8 {
   }
 
   seed = options.seed else u64(Random.below(1_000_000))  // This is short enough to type back in.
-  demonstrate(asked, options.marbles, seed) catch e {
+  demonstrate(asked, options.marbles, options.runs, seed) catch e {
     return io.report(1, "marbles: output was lost: {e}")
   }
 
@@ -38,14 +40,22 @@ fn main() -> u8 {
 }
 
 // The design is printed first, so that there's something to read during a long run.
-fn demonstrate(asked: Proportions, marbles: Marbles, seed: u64) {
+fn demonstrate(asked: Proportions, marbles: Marbles, runs: RunCount, seed: u64) {
   design = Design(asked)
   print(report.describe_design(asked, design))
   by_rotors = rotors.run(design, marbles)
-  by_coins = coins.run(design, marbles, seed)
-  print("\n" + report.compare_cups(asked, design, marbles, by_rotors, by_coins))
-  print("\n" + report.chart_strays(design, by_rotors, by_coins))
-  print("\nTo flip the same coins again, add --seed {seed}\n")
+  if runs == 1 {
+    by_coins = coins.run(design, marbles, seed)
+    print("\n" + report.compare_cups(asked, design, marbles, by_rotors, by_coins))
+    print("\n" + report.chart_strays(design, by_rotors, by_coins) + "\n")
+  } else {
+    by_coins = series.run(design, marbles, seed, runs)
+    print("\n" + report.compare_series(asked, design, marbles, by_rotors, by_coins))
+    print("\n" + report.chart_series(design, by_rotors, by_coins) + "\n")
+    print("To see one run alone, give its seed and leave out --runs\n")
+  }
+
+  print("To flip the same coins again, add --seed {seed}\n")
 }
 
 fn print(text: Str) { io.with_stdout(add => add(text)) }

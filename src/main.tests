@@ -105,3 +105,83 @@ test "a bad command line is refused, with the reason" with scenarios {
     expect is_refused("1:2 -n 1000000001", "--marbles: has to be from 1 to 1000000000")
   })
 }
+
+test "a bad number of runs is refused" with scenarios {
+  with_tool(() => {
+    for runs in ["0", "-1", "10001", "9223372036854775807"] {
+      expect is_refused("5:3:1 -n 9 --runs {runs}", "--runs: has to be from 1 to 10000")
+    }
+
+    for runs in ["many", "2.5", "1,000"] { expect is_refused("5:3:1 --runs {runs}", "--runs") }
+    expect is_refused("5:3:1 -n 100001 --runs 10000", "billion")
+    expect is_refused("5:3:1 -n 142857143 --runs 7", "billion")  // This is one marble too many.
+  })
+}
+
+test "the help shows --runs" with scenarios {
+  with_tool(() => { expect run_command("--help").stdout.contains("--runs K") })
+}
+
+// The report has the design that the proportions get with no options, and then just these results.
+fn expect_report(arguments: Str, results: Str) {
+  plain = run_command(arguments.cut(' ').0)
+  outcome = run_command(arguments)
+  expect outcome.exit_code == 0 and outcome.stderr == ""
+  expect outcome.stdout == plain.stdout.cut_text("After ").0 + results
+}
+
+test "a thousand runs show what chance usually does" with scenarios {
+  with_tool(() => {
+    expect_report(
+      "5:3:1 -n 90 --runs 1000 --seed 1",
+      """
+        After 90 marbles, with the coins run 1,000 times
+
+                                           coins    coins    coins
+        cup  part  ideal  rotors  off by  lowest  average  highest
+        A       5     50      50       0      34    49.67       64
+        B       3     30      30       0      17    30.37       46
+        C       1     10      10       0       2     9.96       21
+
+                                                              coins   coins  coins
+                                                      rotors   best  median  worst
+        furthest that a cup ever strayed, in marbles    0.78   2.11       6     16
+        launches from the top                            159    148     164    174
+        widest gap in use between a junction's exits       1     11       7     31
+        seed                                                    898     547    490
+
+        coin runs that strayed  less than the rotors  as far  further
+        at their furthest                          0       0    1,000
+        at the last marble                         0      17      983
+
+        The furthest that any cup had strayed from its ideal, in marbles
+
+             100 ┤
+                 │
+                 │
+                 │
+                 │                                                       ······
+              10 ┤                                          ···················
+                 │                           ·····························xxxxx
+                 │                     ·······················xxxxxxxxxxxx·····
+                 │             ················xxxxxxxxxxxxxxx·················
+                 │      ···············xxxxxxxx···························
+               1 ┤······xxxxxxxxxxxxxxx·························
+                 │·············oooooooooooooooooooooooooooooooooooooooooooooooo
+                 │******ooooooo····
+                 │
+                 │
+           ≤ 0.1 ┤
+                 └┬──────────────────────────────┬────────────────────────────┬
+                  1                              10                          90
+
+                  o rotors   x coins   * both        marbles delivered (log scales)
+                  The x is the coin runs' median, and the dots are their range.
+
+        To see one run alone, give its seed and leave out --runs
+        To flip the same coins again, add --seed 1
+
+        """,
+    )
+  })
+}

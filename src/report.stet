@@ -5,6 +5,8 @@ import ./design { Design }
 import ./drawing
 import ./outcome { Marbles, Outcome, Summary }
 import ./proportions { Proportions, Total }
+import ./ranking { Ranking, Score, Spread, rank, score }
+import ./series { Series }
 
 pub fn describe_design(asked: Proportions, design: Design) -> Text {
   goal = if asked.text().size <= 40 { asked.text() } else { asked.parts.size.with_noun("cup") }
@@ -50,6 +52,68 @@ pub fn compare_cups(
     """
 }
 
+// Does the same for many runs with coins, and scores them against the rotors.
+pub fn compare_series(
+  asked: Proportions,
+  design: Design,
+  marbles: Marbles,
+  rotors: Outcome,
+  coins: Series,
+) -> Text {
+  """
+    After {marbles.with_noun("marble")}, with the coins run {coins.runs.size.with_noun("time")}
+
+    {cup_ranges(asked, marbles, rotors, coins)}
+    {three_runs(design, rotors, coins)}
+    {scores(design, rotors, coins)}
+    """
+}
+
+fn cup_ranges(asked: Proportions, marbles: Marbles, rotors: Outcome, coins: Series) -> Text {
+  var rows: List<List<Text>> = [
+    ["", "", "", "", "", "coins", "coins", "coins"],
+    ["cup", "part", "ideal", "rotors", "off by", "lowest", "average", "highest"],
+  ]
+
+  for cup, counts in coins.cups {
+    average = fraction(counts.sum, Total(coins.runs.size))
+    rows.push(
+      goal_cells(asked, marbles, cup)
+        + count_cells(asked, marbles, cup, rotors)
+        + [counts.lowest.with_commas(), average, counts.highest.with_commas()]
+    )
+  }
+
+  labeled_rows(rows)
+}
+
+fn three_runs(design: Design, rotors: Outcome, coins: Series) -> Text {
+  Ranking { best, median, worst } = rank(coins.runs.map(run => run.summary.furthest_stray))
+  three = [coins.runs[best], coins.runs[median], coins.runs[worst]]
+  var rows: List<List<Text>> = [
+    ["", "", "coins", "coins", "coins"],
+    ["", "rotors", "best", "median", "worst"],
+  ]
+
+  rows += summary_rows(design, [rotors.summary()] + three.map(run => run.summary))
+  rows.push(["seed", ""] + three.map(run => "{run.seed}"))  // Commas couldn't be typed back in.
+  labeled_rows(rows)
+}
+
+fn scores(design: Design, rotors: Outcome, coins: Series) -> Text {
+  at_furthest = score(coins.runs.map(run => run.summary.furthest_stray), rotors.furthest_stray())
+  at_last = score(coins.runs.map(run => run.last_stray), rotors.last_stray(design.proportions))
+  labeled_rows([
+    ["coin runs that strayed", "less than the rotors", "as far", "further"],
+    score_row("at their furthest", at_furthest),
+    score_row("at the last marble", at_last),
+  ])
+}
+
+fn score_row(label: Str, runs: Score) -> List<Text> {
+  [label, runs.less.with_commas(), runs.as_far.with_commas(), runs.further.with_commas()]
+}
+
 // Returns a cup's name, its part and its ideal.
 fn goal_cells(asked: Proportions, marbles: Marbles, cup: Size) -> List<Text> {
   part = asked.parts[cup]
@@ -75,10 +139,18 @@ fn summary_rows(design: Design, runs: [Summary]) -> List<List<Text>> {
 }
 
 pub fn chart_strays(design: Design, rotors: Outcome, coins: Outcome) -> Text {
+  titled_chart(design, rotors, chart.single_run(coins.readings))
+}
+
+pub fn chart_series(design: Design, rotors: Outcome, coins: Series) -> Text {
+  titled_chart(design, rotors, coins.spreads()) + "          {chart.range_legend}\n"
+}
+
+fn titled_chart(design: Design, rotors: Outcome, coins: [Spread]) -> Text {
   """
     The furthest that any cup had strayed from its ideal, in marbles
 
-    {chart.plot(rotors.readings, chart.single_run(coins.readings), design.proportions.total)}
+    {chart.plot(rotors.readings, coins, design.proportions.total)}
               {chart.legend}        marbles delivered (log scales)
 
     """
