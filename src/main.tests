@@ -185,3 +185,279 @@ test "a thousand runs show what chance usually does" with scenarios {
     )
   })
 }
+
+test "of eight runs, the median is the fourth" with scenarios {
+  with_tool(() => {
+    expect_report(
+      "1:1 -n 10 --runs 8 --seed 42",
+      """
+        After 10 marbles, with the coins run 8 times
+
+                                           coins    coins    coins
+        cup  part  ideal  rotors  off by  lowest  average  highest
+        A       1      5       5       0       3     4.50        6
+        B       1      5       5       0       4     5.50        7
+
+                                                              coins   coins  coins
+                                                      rotors   best  median  worst
+        furthest that a cup ever strayed, in marbles    0.50      1    1.50   2.50
+        launches from the top                             18     18      17     21
+        widest gap in use between a junction's exits       1      2       3      5
+        seed                                                     45      46     49
+
+        coin runs that strayed  less than the rotors  as far  further
+        at their furthest                          0       0        8
+        at the last marble                         0       2        6
+
+        The furthest that any cup had strayed from its ideal, in marbles
+
+              10 ┤
+                 │
+                 │
+                 │
+                 │
+                 │                                                        ·····
+                 │                                                     ········
+                 │                        ·························xxxxxxxxxxxx
+               1 ┤           xxxxxxxxxxxxxxxxxxxxxxxxxxxxxxxxxxxxxx············
+                 │           ··········································
+                 │***********oooooooooooooooooooooooooooooooooooooooooooooooooo
+                 │
+                 │
+                 │
+                 │
+                 │
+           ≤ 0.1 ┤
+                 └┬───────────────────────────────────────────────────────────┬
+                  1                                                          10
+
+                  o rotors   x coins   * both        marbles delivered (log scales)
+                  The x is the coin runs' median, and the dots are their range.
+
+        To see one run alone, give its seed and leave out --runs
+        To flip the same coins again, add --seed 42
+
+        """,
+    )
+  })
+}
+
+test "a coin run can stray less than the rotors, or as far" with scenarios {
+  with_tool(() => {
+    expect_report(
+      "20:0:30 -n 7 --runs 25 --seed 100",
+      """
+        After 7 marbles, with the coins run 25 times
+
+                                           coins    coins    coins
+        cup  part  ideal  rotors  off by  lowest  average  highest
+        A      20   2.80       2   -0.80       0     2.80        5
+        B       0      0       0       0       0        0        0
+        C      30   4.20       5   +0.80       2     4.20        7
+
+                                                              coins   coins  coins
+                                                      rotors   best  median  worst
+        furthest that a cup ever strayed, in marbles    0.80   0.60    1.80   2.80
+        launches from the top                             20     19      34     19
+        widest gap in use between a junction's exits       1      4       9      4
+        seed                                                    109     112    122
+
+        coin runs that strayed  less than the rotors  as far  further
+        at their furthest                          1       3       21
+        at the last marble                         3       4       18
+
+        The furthest that any cup had strayed from its ideal, in marbles
+
+              10 ┤
+                 │
+                 │
+                 │
+                 │                                                          ···
+                 │                                                     ········
+                 │                             ·····························xxx
+                 │             ··························xxxxxxxxxxxxxxxxxxx···
+               1 ┤             ················································
+                 │             oooooooooooooooo**********oooooooooooooooooooooo
+                 │·············xxxxxxxxxxxxxxxx································
+                 │*************·············································
+                 │
+                 │
+                 │
+                 │
+           ≤ 0.1 ┤
+                 └┬───────────────────────────────────────────────────────────┬
+                  1                                                           7
+
+                  o rotors   x coins   * both        marbles delivered (log scales)
+                  The x is the coin runs' median, and the dots are their range.
+
+        To see one run alone, give its seed and leave out --runs
+        To flip the same coins again, add --seed 100
+
+        """,
+    )
+  })
+}
+
+test "equal runs stay in order when the seed goes round to 0" with scenarios {
+  with_tool(() => {
+    expect_report(
+      "1:2 -n 1 --runs 3 --seed 18446744073709551614",
+      """
+        After 1 marble, with the coins run 3 times
+
+                                           coins    coins    coins
+        cup  part  ideal  rotors  off by  lowest  average  highest
+        A       1   0.33       0   -0.33       0     0.33        1
+        B       2   0.67       1   +0.33       0     0.67        1
+
+                                                                             coins   coins                 coins
+                                                      rotors                  best  median                 worst
+        furthest that a cup ever strayed, in marbles    0.33                  0.33    0.33                  0.67
+        launches from the top                              1                     1       1                     1
+        widest gap in use between a junction's exits       1                     1       1                     1
+        seed                                                  18446744073709551615       0  18446744073709551614
+
+        coin runs that strayed  less than the rotors  as far  further
+        at their furthest                          0       2        1
+        at the last marble                         0       2        1
+
+        The furthest that any cup had strayed from its ideal, in marbles
+
+               1 ┤
+                 │
+                 │
+                 │·····························································
+                 │·····························································
+                 │·····························································
+                 │·····························································
+                 │·····························································
+                 │*************************************************************
+                 │
+                 │
+                 │
+                 │
+                 │
+                 │
+                 │
+           ≤ 0.1 ┤
+                 └────────────────────────────────────────────────────────────┬
+                                                                              1
+
+                  o rotors   x coins   * both        marbles delivered (log scales)
+                  The x is the coin runs' median, and the dots are their range.
+
+        To see one run alone, give its seed and leave out --runs
+        To flip the same coins again, add --seed 18446744073709551614
+
+        """,
+    )
+  })
+}
+
+test "of two long runs, the median is the best" with scenarios {
+  with_tool(() => {
+    expect_report(
+      "1:4:6:4:1 -n 300000 --runs 2 --seed 7",
+      """
+        After 300,000 marbles, with the coins run 2 times
+
+                                               coins       coins    coins
+        cup  part    ideal   rotors  off by   lowest     average  highest
+        A       1   18,750   18,750       0   18,579   18,743.50   18,908
+        B       4   75,000   75,000       0   74,640      74,873   75,106
+        C       6  112,500  112,500       0  112,303  112,564.50  112,826
+        D       4   75,000   75,000       0   75,046      75,067   75,088
+        E       1   18,750   18,750       0   18,580      18,752   18,924
+
+                                                                 coins    coins    coins
+                                                       rotors     best   median    worst
+        furthest that a cup ever strayed, in marbles     1.13   368.63   368.63   428.25
+        launches from the top                         300,000  300,000  300,000  300,000
+        widest gap in use between a junction's exits        0      345      345      670
+        seed                                                         8        8        7
+
+        coin runs that strayed  less than the rotors  as far  further
+        at their furthest                          0       0        2
+        at the last marble                         0       0        2
+
+        The furthest that any cup had strayed from its ideal, in marbles
+
+           1,000 ┤
+                 │                                                           ··
+                 │                                                     ··xxxxxx
+                 │                                          ········xxxxx
+             100 ┤                                         ·······xx
+                 │                                      ····xxxxxx
+                 │                                 ···xxxxxx
+                 │                         ··xxxxxxxxx
+              10 ┤                    ·····xx
+                 │                  xxxxxxx
+                 │         ···xxxxxx
+                 │  ····xxxxxx
+               1 ┤xxxxxx  ooooooooooooooooooooooooooooooooooooooooooooooooooooo
+                 │oooooooo
+                 │
+                 │
+           ≤ 0.1 ┤
+                 └┬──────────┬──────────┬──────────┬──────────┬───────────────┬
+                  1          10         100        1k         10k          300k
+
+                  o rotors   x coins   * both        marbles delivered (log scales)
+                  The x is the coin runs' median, and the dots are their range.
+
+        To see one run alone, give its seed and leave out --runs
+        To flip the same coins again, add --seed 7
+
+        """,
+    )
+  })
+}
+
+test "one run gets the plain report" with scenarios {
+  with_tool(() => {
+    expect_report(
+      "5:3:1 -n 90 --runs 1 --seed 1",
+      """
+        After 90 marbles
+
+        cup  part  ideal  rotors  off by  coins  off by
+        A       5     50      50       0     46      -4
+        B       3     30      30       0     35      +5
+        C       1     10      10       0      9      -1
+
+                                                      rotors  coins
+        furthest that a cup ever strayed, in marbles    0.78   6.33
+        launches from the top                            159    175
+        widest gap in use between a junction's exits       1     19
+
+        The furthest that any cup had strayed from its ideal, in marbles
+
+              10 ┤
+                 │
+                 │                                                          xxx
+                 │                                                      xxxx
+                 │                                              xxxxxxxx
+                 │                                             x
+                 │                                          xxx
+                 │                                         x
+               1 ┤      xxxxxxxxxxxxxxxxxxxxxxxxxxxxxxxxxxx
+                 │             oooooooooooooooooooooooooooooooooooooooooooooooo
+                 │
+                 │******ooooooo
+                 │
+                 │
+                 │
+                 │
+           ≤ 0.1 ┤
+                 └┬──────────────────────────────┬────────────────────────────┬
+                  1                              10                          90
+
+                  o rotors   x coins   * both        marbles delivered (log scales)
+
+        To flip the same coins again, add --seed 1
+
+        """,
+    )
+  })
+}
