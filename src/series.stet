@@ -8,7 +8,7 @@ import ./stray { Reading, reading_count }
 
 pub type RunCount = Int where 1 <= it <= 10_000, "has to be from 1 to 10000"
 
-// An outcome has a number for every cup and every exit, so only this many are held at once.
+// A run has a count for every cup, so only this many runs' counts are held at once.
 const runs_per_batch = 32
 
 // The strays are in marbles times the proportions' total, as a Reading's is, so they're exact.
@@ -25,23 +25,26 @@ pub fn run(design: Design, marbles: Marbles, first_seed: u64, count: RunCount) -
   var series = Series { runs: [], cups: List.filled(design.cup_count(), no_counts) }
   seeds = List.filled_by(count, at => first_seed +% u64(at))
   for batch in seeds.chunks(runs_per_batch) {
-    outcomes = parallel.map(batch, seed => coins.run(design, marbles, seed))
-    for at, outcome in outcomes { series.add(batch[at], outcome, design) }
+    for (found, cups) in parallel.map(batch, seed => run_once(design, marbles, seed)) {
+      series.add(found, cups)
+    }
   }
 
   series
 }
 
-fn Series.add(edit self, seed: u64, outcome: Outcome, design: Design) {
-  @runs.push(Run {
-    seed,
-    summary: outcome.summary(),
-    last_stray: outcome.last_stray(design.proportions),
-    readings: outcome.readings,
-  })
+// Returns the run and its cups. The exits' uses are dropped here, since large lists that one core
+// makes and another frees leave gaps in the heap.
+fn run_once(design: Design, marbles: Marbles, seed: u64) -> (Run, List<Int>) {
+  outcome = coins.run(design, marbles, seed)
+  last_stray = outcome.last_stray(design.proportions)
+  (Run { seed, summary: outcome.summary(), last_stray, readings: outcome.readings }, outcome.cups)
+}
 
+fn Series.add(edit self, found: Run, cups: [Int]) {
+  @runs.push(found)
   for cup, edit counts in @cups {
-    held = outcome.cups[cup]
+    held = cups[cup]
     counts.lowest = min(counts.lowest, held)
     counts.sum += held
     counts.highest = max(counts.highest, held)
