@@ -90,6 +90,14 @@ test "the seed that's printed repeats the run" with scenarios {
   })
 }
 
+test "the seed that's printed repeats all the runs" with scenarios {
+  with_tool(() => {
+    first = run_command("5:3:1 -n 90 --runs 5")
+    seed = first.stdout.cut_text("--seed ").1 else panic("the report gives the seed")
+    expect run_command("5:3:1 -n 90 --runs 5 --seed {seed.trim()}") == first
+  })
+}
+
 test "it delivers 10,000 marbles by default" with scenarios {
   with_tool(() => {
     expect run_command("5:3:1").stdout.contains("After 10,000 marbles\n")

@@ -41,3 +41,79 @@ test "each cup's row has its ideal, its marbles and how far they're off" (
     }
   }
 }
+
+// Returns the numbers in the row that has this label.
+fn cells_after(text: Str, label: Str) -> List<Text> {
+  rest = text.cut_text("\n{label}  ").1 else panic("a row has that label")
+  rest.cut('\n').0.words().map(cell => "{cell}")
+}
+
+// Runs each seed alone, and works out the three tables by hand.
+fn expect_same_as_by_hand(asked: Proportions, marbles: Marbles, seed: u64, count: Int) {
+  design = Design(asked)
+  by_rotors = rotors.run(design, marbles)
+  together = series.run(design, marbles, seed, series.RunCount(count))
+  text = compare_series(asked, design, marbles, by_rotors, together)
+  alone = List.filled_by(count, at => coins.run(design, marbles, seed +% u64(at)))
+  for cup, part in asked.parts {
+    cells = cells_after(text, drawing.cup_name(cup))
+    held = alone.map(run => run.cups[cup]).sorted()
+    expect cells.size == 7
+    expect_shown(cells[0], part, 1)
+    expect_shown(cells[1], marbles * part, asked.total)
+    expect_shown(cells[2], by_rotors.cups[cup], 1)
+    expect_shown(cells[3], by_rotors.cups[cup] * asked.total - marbles * part, asked.total)
+    expect_shown(cells[4], held[0], 1)
+    expect_shown(cells[5], held.sum(), count)
+    expect_shown(cells[6], held[count - 1], 1)
+  }
+
+  ranked = List.filled_by(count, at => (alone[at].furthest_stray(), at)).sorted()
+  strays = cells_after(text, "furthest that a cup ever strayed, in marbles")
+  launches = cells_after(text, "launches from the top")
+  gaps = cells_after(text, "widest gap in use between a junction's exits")
+  for column, place in [1, count.ceil_div(2), count] {
+    (stray, at) = ranked[place - 1]
+    expect_shown(strays[1 + column], stray, design.proportions.total)
+    expect_shown(launches[1 + column], alone[at].launches(), 1)
+    expect_shown(gaps[1 + column], alone[at].widest_gap(), 1)
+    expect cells_after(text, "seed")[column].to_u64() == seed +% u64(at)
+  }
+
+  expect_score(text, "at their furthest", by_rotors, alone, run => run.furthest_stray())
+  expect_score(text, "at the last marble", by_rotors, alone, run => {
+    offs =
+      List.filled_by(run.cups.size, cup => run.cups[cup] * asked.total - marbles * asked.parts[cup])
+    offs.map(off => off.abs()).max() else panic("there's a cup")
+  })
+}
+
+fn expect_score(
+  text: Str,
+  label: Str,
+  by_rotors: Outcome,
+  alone: [Outcome],
+  stray: fn(Outcome) -> Int,
+) {
+  signs = alone.map(run => (stray(run) - stray(by_rotors)).sign())
+  expect cells_after(text, label)
+    == [-1, 0, 1].map(wanted => "{signs.count(sign => sign == wanted)}")
+}
+
+test "a series' tables are what its seeds give alone" (
+  parts: SmallParts,
+  factor: u8,
+  extra: u8,
+  seed: u64,
+  runs: u8,
+) {
+  asked = Proportions(parts.map(part => Part(part * (1 + Int(factor)))))
+  expect_same_as_by_hand(asked, Marbles(1 + Int(extra)), seed, 2 + Int(runs) % 40)
+}
+
+// After one marble, every stray here is printed as 0.50, but those in cup B are a little less.
+test "strays that are printed alike are still ranked and scored apart" {
+  expect_same_as_by_hand(Proportions([999_999, 1_000_000]), Marbles(each(1..=4)), 1, 20)
+}
+
+test "with one cup, every run ties" { expect_same_as_by_hand(Proportions([7]), 5, 1, 6) }
