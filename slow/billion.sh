@@ -6,3 +6,9 @@ set -eu
 "$PROGRAM" -n 999500500 $(seq 999001 1000000) | tr -d , | awk '
   /^[A-Z]+ +[0-9]/ { cups++; by_coins += $6; if ($4 != $2) wrong++ }
   END { exit !(cups == 1000 && by_coins == 999500500 && !wrong) }'
+
+# The most runs, with as many marbles as they may have. Each average is rounded by 0.005 at most.
+"$PROGRAM" -n 100000 --runs 10000 $(seq 999001 1000000) | tr -d , | awk '
+  /^[A-Z]+ +[0-9]/ { cups++; by_coins += $7 }
+  /^at the/ { rows++; if ($NF + $(NF - 1) + $(NF - 2) != 10000) wrong++ }
+  END { exit !(cups == 1000 && rows == 2 && by_coins >= 99995 && by_coins <= 100005 && !wrong) }'

@@ -19,3 +19,8 @@ for seed in 1 2 3; do
   check -n 3000000 --seed "$seed" 1000000:999999:1
   check -n 2000000 --seed "$seed" $(seq 1000)
 done
+
+# Many runs share the cores, and long ones have their own parallel loops too.
+check -n 90 --runs 1000 --seed 1 5:3:1
+check -n 300000 --runs 70 --seed 1 $(seq 250)
+check -n 3000000 --runs 3 --seed 18446744073709551615 1000000:999999:1

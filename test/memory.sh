@@ -16,13 +16,13 @@ peak_kb() {
 }
 
 check() {
-  name=$1
-  shift
+  name=$1 runs=$2
+  shift 2
   shorter=0
   for _ in 1 2 3; do
-    found=$(peak_kb -n 100000000 "$@")
+    found=$(peak_kb -n $((100000000 / runs)) --runs "$runs" "$@")
     shorter=$((found > shorter ? found : shorter))
-    longer=$(peak_kb -n 1000000000 "$@")
+    longer=$(peak_kb -n $((1000000000 / runs)) --runs "$runs" "$@")
     if [ "$longer" -le $((shorter + noise_kb)) ]; then return; fi
   done
 
@@ -32,6 +32,7 @@ check() {
 
 # Each core has its own scratch space, so their number is fixed.
 export STET_CORES=2
-check "5:3:1" 5:3:1
-check "250 cups" $(seq 250)
-check "1,000 cups" $(seq 1000)
+check "5:3:1" 1 5:3:1
+check "250 cups" 1 $(seq 250)
+check "1,000 cups" 1 $(seq 1000)
+check "four runs with 250 cups" 4 $(seq 250)

@@ -13,6 +13,10 @@ code=0
 test "$code" = 2
 grep -q "isn't a whole number" err
 
+# Runs that come to just a billion marbles are allowed.
+"$PROGRAM" 1:3 -n 250000000 --runs 4 > out
+grep -q 'After 250,000,000 marbles, with the coins run 4 times' out
+
 # Without a seed, the coins are new each time. Three runs share one by chance once in a trillion.
 for _ in 1 2 3; do "$PROGRAM" 5:3:1 | grep -e --seed; done > seeds
 test "$(sort -u seeds | wc -l)" -gt 1
