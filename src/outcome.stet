@@ -26,12 +26,26 @@ pub fn Outcome.launches(self) -> Int { @exit_uses[..4].sum() }
 // This is in marbles times the proportions' total, as a Reading is.
 pub fn Outcome.furthest_stray(self) -> Int { @readings[@readings.size - 1].furthest }
 
+pub spec fn Outcome.off_by(self, cup: Int, proportions: Proportions) -> Int {
+  require 0 <= cup < @cups.size, @cups.size == proportions.parts.size
+
+  (@cups[cup] * proportions.total - @cups.sum() * proportions.parts[cup]).abs()
+}
+
 // Returns how far the furthest cup is from its ideal at the last marble, in the same unit.
 pub fn Outcome.last_stray(self, proportions: Proportions) -> Int {
+  require @cups.size == proportions.parts.size
+  claim every cup in 0..proportions.parts.size { @off_by(cup, proportions) <= result }
+  claim any cup in 0..proportions.parts.size { @off_by(cup, proportions) == result }
+
   delivered = @cups.sum()
   var most = 0
   for cup, part in proportions.parts {
+    invariant (cup == 0 and most == 0)
+      or any other in 0..cup { @off_by(other, proportions) == most }
+
     most = max(most, (@cups[cup] * proportions.total - delivered * part).abs())
+    prove @off_by(cup, proportions) == (@cups[cup] * proportions.total - delivered * part).abs()
   }
 
   most
