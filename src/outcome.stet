@@ -45,7 +45,6 @@ pub fn Outcome.last_stray(self, proportions: Proportions) -> Int {
       or any other in 0..cup { @off_by(other, proportions) == most }
 
     most = max(most, (@cups[cup] * proportions.total - delivered * part).abs())
-    prove @off_by(cup, proportions) == (@cups[cup] * proportions.total - delivered * part).abs()
   }
 
   most

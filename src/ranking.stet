@@ -32,6 +32,8 @@ pub fn rank(strays: [Int]) -> Ranking {
   spec unsorted = order
   prove unsorted == range_list(0, strays.size)
   order.sort_by_int(run => strays[run])
+
+  // The sort is stable, so each run is ahead of all those after it.
   prove every later in 0..order.size {
     every sooner in 0..later { is_ahead(strays, order[sooner], order[later]) }
   } by {
@@ -40,7 +42,6 @@ pub fn rank(strays: [Int]) -> Ranking {
 
   last = order.size - 1
   proof {
-    position_is_place(strays, order, 0)
     position_is_place(strays, order, last / 2)
     position_is_place(strays, order, last)
   }

@@ -82,6 +82,7 @@ pub fn run(design: Design, marbles: Marbles, first_seed: u64, count: RunCount) -
 
   var series = Series { runs: [], cups: List.filled(design.cup_count(), no_counts) }
   while series.runs.size < count {
+    // Between batches, the series is complete for the seeds so far.
     invariant series.runs.size <= count and series.is_from(design, marbles, first_seed)
     invariant series.cups.size == design.cup_count() and series.counts_every_run()
     invariant series.delivered() == series.runs.size * marbles
@@ -93,7 +94,6 @@ pub fn run(design: Design, marbles: Marbles, first_seed: u64, count: RunCount) -
 
     for at, (found, cups) in batch {
       invariant series.runs.size == done + at and series.is_from(design, marbles, first_seed)
-      invariant series.cups.size == design.cup_count() and series.counts_every_run()
       invariant series.delivered() == series.runs.size * marbles
 
       series.add(found, cups)

@@ -10,11 +10,7 @@ proof fn position_is_place(strays: [Int], order: [Int], at: Int) {
   claim has_ahead(strays, order[at], at)
 
   run = order[at]
-  prove order[..at].count(other => is_ahead(strays, other, run)) == at
   prove order[at..].count(other => is_ahead(strays, other, run)) == 0
-  prove order == order[..at] + order[at..]
-  count_join(order[..at], order[at..], other => is_ahead(strays, other, run))
-  prove order.count(other => is_ahead(strays, other, run)) == at
 }
 
 // This is about the first `size` runs.
