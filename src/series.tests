@@ -1,16 +1,20 @@
 import ./proportions { Proportions }
+import ./rotors
 import ./samples { SmallParts, proportions_of }
 
 fn expect_same_as_alone(design: Design, marbles: Marbles, first_seed: u64, count: RunCount) {
   series = run(design, marbles, first_seed, count)
   expect series.runs.size == count and series.cups.size == design.cup_count()
 
+  // The chart's columns are labeled by the rotors' readings.
+  times = rotors.run(design, marbles).readings.map(reading => reading.delivered)
   var outcomes = List<Outcome>(), seed = first_seed
   for found in series.runs {
     alone = coins.run(design, marbles, seed)
     expect found.seed == seed and found.readings == alone.readings
     expect found.summary == alone.summary()
     expect found.last_stray == alone.last_stray(design.proportions)
+    expect found.readings.map(reading => reading.delivered) == times
     outcomes.push(alone)
     seed = if seed == u64.max_value() { 0 } else { seed + 1 }
   }
