@@ -66,6 +66,72 @@ To flip the same coins again, add --seed 1
 - `-n` is how many marbles to deliver, up to a billion. It's 10,000 by default. Choose a multiple of
   the proportions' sum to see the rotors come out exact.
 - `--seed` repeats an earlier run's coin flips. Without it, they're new each time.
+- `--runs` is how many times to run the coins, from 1 to 10,000. The runs times the marbles can be up
+  to a billion.
+
+## For a class: were the coins just unlucky?
+One coin run is an anecdote. Run them a thousand times to see what chance usually does, and the best
+that it does:
+
+```
+$ tmp/main 1:1 -n 10 --runs 1000 --seed 1
+…
+After 10 marbles, with the coins run 1,000 times
+
+                                   coins    coins    coins
+cup  part  ideal  rotors  off by  lowest  average  highest
+A       1      5       5       0       0     5.05        9
+B       1      5       5       0       1     4.95       10
+
+                                                      coins   coins  coins
+                                              rotors   best  median  worst
+furthest that a cup ever strayed, in marbles    0.50   0.50    1.50      5
+launches from the top                             18     22      23     19
+widest gap in use between a junction's exits       1      6       5     10
+seed                                                     72     761    685
+
+coin runs that strayed  less than the rotors  as far  further
+at their furthest                          0      36      964
+at the last marble                         0     251      749
+
+The furthest that any cup had strayed from its ideal, in marbles
+
+      10 ┤
+         │
+         │                                                           ··
+         │                                                     ········
+         │                                             ················
+         │                                        ·····················
+         │                                 ····························
+         │                        ·························xxxxxxxxxxxx
+       1 ┤           ······················xxxxxxxxxxxxxxxx············
+         │           ··················································
+         │*********************************oooooooooooooooooooooooooooo
+         │
+         │
+         │
+         │
+         │
+   ≤ 0.1 ┤
+         └┬───────────────────────────────────────────────────────────┬
+          1                                                          10
+
+          o rotors   x coins   * both        marbles delivered (log scales)
+          The x is the coin runs' median, and the dots are their range.
+
+To see one run alone, give its seed and leave out --runs
+To flip the same coins again, add --seed 1
+```
+
+About a quarter of the coin runs, 251, ended exact. But only 36 stayed as close as the rotors all the
+way, and none did better. To look at the worst, run `tmp/main 1:1 -n 10 --seed 685`.
+
+The best, median and worst runs are ranked by the furthest that a cup ever strayed. The chart's median
+is worked out afresh in each column, so it needn't follow any one run.
+
+The first run has the seed, and each later run has the next number. After the largest,
+18446744073709551615, comes 0. Each is just the run that its seed gives alone, so **nearby seeds share
+runs**: `--seed 2` would repeat 999 of those above. For a whole new thousand, use `--seed 1001`.
 
 ## Speed
 For a large run, try `tmp/main -n 100000000 $(seq 250)`. These times are for a hundred million marbles,
@@ -79,6 +145,10 @@ on four cores with AVX-512. Without AVX-512 they're up to three times as long.
 
 Memory levels off by about ten million marbles, so a billion take about the same. Set `STET_CORES` to
 use fewer cores, which never changes the report.
+
+A thousand runs of 10,000 marbles through those 497 junctions take 0.2 s and 5 MB. The most runs, with
+1,000 cups and 100,000 marbles each, take about 12 s and 40 MB. About 1 KB is kept of each run, and each
+core needs room for the one that it's working on.
 
 - The rotors are rolled for one round, which delivers the proportions' sum and leaves every rotor where
   it began. Later rounds go just the same way, so they're added on. A large sum is therefore slow, and
@@ -117,9 +187,20 @@ print them.
   to then. None is missed and none is made up, and the last reading is at the last marble. That covers
   the meter, the gauge's ceilings and the clearing of suspects.
 
+**With many coin runs**
+- Each seed is run once, in order, and has the cups, strays, launches and widest gap that it gives alone.
+- Each cup's lowest count, highest count and sum are over just those runs, and the sums add up to all
+  their marbles.
+- At each of the 61 readings, the lowest, median and highest are those of all the runs' strays, so no
+  run is outside the range.
+- Given a list of strays, the best, median and worst are the first, middle and last by rank, with equal
+  ones in order, and a score counts each once. Making those lists is only tested.
+- The stray at the last marble is that of the cup that's furthest from its ideal, above or below.
+
 To see what these mean exactly, read the claims on `draw`, `rotors.run` and `coins.run`, and their
-models in src/course.stet, src/rotors.stet and src/coins/model.stet. src/proofs/rotors.stet explains why
-rotors are exact, and src/coins/fairness.stet why the coins are fair.
+models in src/course.stet, src/rotors.stet and src/coins/model.stet. Those for many runs are in
+src/series.stet, src/ranking.stet and src/outcome.stet. src/proofs/rotors.stet explains why rotors are
+exact, and src/coins/fairness.stet why the coins are fair.
 
 ## What's checked as it runs
 The proofs rely on three checks. If one failed, the program would stop without printing the results.
@@ -133,8 +214,11 @@ That they pass is only tested.
   ends.
 - The coins' launches from the top and their widest gap. Both runs are compared in full with plain
   versions in src/rotors.tests and src/coins.tests, and test/long-runs.sh checks long runs' reports.
-- Reading the command line, the headings, the tables, and where the chart puts each reading.
-- That the readings are evenly spaced.
+- Reading the command line, the headings, the tables, and where the chart puts each reading and dot.
+- The averages, and which of the score's columns a run goes in. src/report.tests runs each seed alone,
+  and works out the tables for `--runs` by hand.
+- That the chart's scale fits the highest stray.
+- That the readings are evenly spaced, and at the same marbles in every run.
 - That a design is always found, that it's for the proportions in lowest terms, and that each share is
   made of the fewest outlets. It isn't always the smallest exact design, since other shares may need
   fewer.
@@ -145,4 +229,4 @@ That they pass is only tested.
   Valgrind, and is skipped without it. Older processors and ARM aren't compared.
 - Speed, in test/ten-million.sh. slow/billion.sh runs the largest input.
 - That a billion marbles take no more memory than a hundred million, give or take 300 KB of noise, in
-  test/memory.sh. That one needs GNU time, and is skipped without it.
+  one run or in four. That's test/memory.sh, which needs GNU time, and is skipped without it.
