@@ -1,7 +1,14 @@
 # Notes
 
 ## Open questions
-None.
+- **Using the spare outlets can break rule 2. Is it right that the rule wins?** Laid out as 6:9, 2:3
+  would hold 5 and 5 after ten marbles, and not 4 and 6. So such proportions keep their parts as they
+  are, and 2:3 still sends 11/16 back, while 3:2 sends 1/16. This isn't rare: 1:2:2 and seven or eight
+  equal cups are among them, as are most with many cups.
+- **Should those try a smaller multiplier?** 2:3 would be exact as 4:6, with 6/16 going back. They
+  don't, since the ticket names only the largest, and doesn't list 20:0:30's report as changing.
+- **Is rule 2's sum the one in lowest terms?** It's taken to be, so 6:9 gets the design of 2:3, and is
+  exact every 5 marbles. If every 15 would do, it could send just 1/16 back.
 
 ## Rules that must always hold
 1. Every marble ends in exactly one cup. None is lost, counted twice or left circling.
@@ -17,6 +24,9 @@ None.
 7. A seed gives the same report on any processor and any number of cores.
 8. With `--runs`, every figure for the coins is what I'd get by running each seed alone and working it
    out by hand. No run is left out or counted twice, and none ever strayed outside the chart's range.
+9. No design sends a larger share of its launches back, or has a longer way down, than it would with
+   its parts in lowest terms and not multiplied.
+10. The share that the report says goes back is just what the drawing's "back to top" outlets add up to.
 
 ## Other rules
 - A junction flips two fair coins for each marble, so that each of its four exits is equally likely.
@@ -25,7 +35,11 @@ None.
 - A marble that goes back to the top is launched again at once, and counts only when it lands.
 - Every rotor starts at its first exit, which is the highest in the drawing, and works downward.
 - The design is made for the proportions in lowest terms, so 50:30:10 gets the same one as 5:3:1.
-- There's always at least one junction, even for a single cup.
+- The shares are in the coarsest of quarters, sixteenths and so on that fit the sum in lowest terms.
+  The parts are multiplied by the largest whole number with which they still fit, unless the rotors
+  would then miss the proportions at some multiple of that sum. In that case they aren't multiplied.
+- The heading and the table of cups give the parts as they were typed.
+- There's always at least one junction. A lone cup gets all four of its exits.
 - A stray is the number of marbles by which one cup is above or below its ideal share of those
   delivered. The chart shows the furthest so far, so its lines never fall.
 - On the chart, a label of a million or more is shortened, as in 1M.
