@@ -108,7 +108,19 @@ pub fn Design.new(asked: Proportions) -> Design {
 
   proportions = asked.in_lowest_terms()
   round = round_for(proportions.total)
-  var owed = proportions.parts.map(part => Int(part)), spare = round - proportions.total
+  Design { proportions, round, exits: lay_out(proportions, 1, round) }
+}
+
+// Gives each cup outlets for `scale` times its part, and sends the rest of the round back.
+fn lay_out(proportions: Proportions, scale: Int, round: Int) -> List<Exit> {
+  proved require round >= 4 and is_power_of_four(round)
+  require scale >= 1, scale * proportions.total <= round
+  claim is_wired(result, proportions.parts.size) and 4 * result[0].share == round
+  claim splits_evenly(result) and forms_a_tree(result)
+  claim every cup, part in proportions.parts { share_into(result, cup_place(cup)) == scale * part }
+
+  var owed = proportions.parts.map(part => scale * part)
+  var spare = round - scale * proportions.total
   var exits = List<Exit>(), at = 0
   add_junction(edit exits, round)
 
@@ -122,7 +134,7 @@ pub fn Design.new(asked: Proportions) -> Design {
     invariant every later in at..exits.size { exits[later].route is :top }
     invariant spare >= 0 and every amount in owed { amount >= 0 }
     invariant every each_cup in 0..owed.size {
-      owed[each_cup] + share_into(exits, cup_place(each_cup)) == proportions.parts[each_cup]
+      owed[each_cup] + share_into(exits, cup_place(each_cup)) == scale * proportions.parts[each_cup]
     }
 
     // The exits that are still open have just enough for what's owed.
@@ -145,7 +157,7 @@ pub fn Design.new(asked: Proportions) -> Design {
     at += 1
   }
 
-  Design { proportions, round, exits }
+  exits
 }
 
 pub fn Design.junction_count(self) -> Int { @exits.size / 4 }

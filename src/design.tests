@@ -19,6 +19,11 @@ test "5:3:1 takes three junctions" {
   ]
 }
 
+test "3:2 fits in sixteenths as 9:6" {
+  expect lay_out(Proportions([3, 2]), 3, 16).map(exit => exit.route)
+    == [:cup(0), :cup(1), :cup(0), :junction(1), :cup(1), :cup(0), :cup(1), :top]
+}
+
 test "a common factor doesn't make the design larger" {
   expect Design(Proportions([700, 700, 1400])).junction_count() == 1
 }
