@@ -2,12 +2,14 @@
 //
 // A round is a number of launches from the top: the least power of four that's enough for the
 // proportions' sum. Each exit of the top junction takes a quarter of a round, each exit one level
-// down takes a sixteenth, and so on. A cup is given outlets whose shares add up to its part, and
-// the rest of the round goes back to the top.
+// down takes a sixteenth, and so on. A cup is given outlets whose shares add up to its part times
+// the design's scale, and the rest of the round goes back to the top. A cup's outlets come out as
+// the digits of that amount in base four, which is Knuth and Yao's tree for rolling a loaded die.
 //
-// A cup's outlets come out as the digits of its part in base four, which is Knuth and Yao's tree
-// for rolling a loaded die. The parts are never scaled up to use the spare outlets. 2:3 would fit
-// 16 better as 6:9, but then it would only be sure to be exact after 15 marbles, and not after 5.
+// The scale is the largest that fits the round, so 3:2 is laid out as 9:6. But that's only sure to
+// be exact after 15 marbles, and it has to be after 5 and 10 too. 3:2 is, while 2:3 as 6:9 holds
+// 5 and 5 after ten. Proportions like that keep a scale of 1.
+import ./exactness { is_exact_within_round }
 import ./proportions { Proportions, Total }
 
 // Where an exit leads. Junctions and cups are numbered from 0.
@@ -18,14 +20,16 @@ pub data Exit { route: Route, share: Int }
 
 pub type Design {
   pub readonly proportions: Proportions,  // These are in lowest terms.
+  pub readonly scale: Int,                // A round delivers the proportions this many times.
   pub readonly round: Int,
   pub readonly exits: List<Exit>,  // Junction j has the four from 4 * j. Junction 0 is at the top.
 }
   claim is_wired(@exits, @proportions.parts.size) and 4 * @exits[0].share == @round
 
-  // The outlets that lead to a cup add up to its part.
+  // The outlets that lead to a cup add up to its scaled part.
+  claim @scale >= 1
   claim every cup in 0..@proportions.parts.size {
-    share_into(@exits, cup_place(cup)) == @proportions.parts[cup]
+    share_into(@exits, cup_place(cup)) == @scale * @proportions.parts[cup]
   }
 
   claim splits_evenly(@exits)
@@ -108,7 +112,13 @@ pub fn Design.new(asked: Proportions) -> Design {
 
   proportions = asked.in_lowest_terms()
   round = round_for(proportions.total)
-  Design { proportions, round, exits: lay_out(proportions, 1, round) }
+  scale = round / proportions.total
+  exits = lay_out(proportions, scale, round)
+  if is_exact_within_round(exits, proportions, scale) {
+    Design { proportions, scale, round, exits }
+  } else {
+    Design { proportions, scale: 1, round, exits: lay_out(proportions, 1, round) }
+  }
 }
 
 // Gives each cup outlets for `scale` times its part, and sends the rest of the round back.
@@ -163,6 +173,11 @@ fn lay_out(proportions: Proportions, scale: Int, round: Int) -> List<Exit> {
 pub fn Design.junction_count(self) -> Int { @exits.size / 4 }
 
 pub fn Design.cup_count(self) -> Int { @proportions.parts.size }
+
+// These count the launches in a round that land in a cup, and those that go back to the top.
+pub fn Design.marbles_per_round(self) -> Int { @scale * @proportions.total }
+
+pub fn Design.returns_per_round(self) -> Int { @round - @marbles_per_round() }
 
 // Counts the junctions on the longest way down.
 pub fn Design.levels(self) -> Int { @round.trailing_zeros() / 2 }

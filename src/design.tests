@@ -20,16 +20,22 @@ test "5:3:1 takes three junctions" {
 }
 
 test "3:2 fits in sixteenths as 9:6" {
-  expect lay_out(Proportions([3, 2]), 3, 16).map(exit => exit.route)
+  expect Design(Proportions([3, 2])).exits.map(exit => exit.route)
     == [:cup(0), :cup(1), :cup(0), :junction(1), :cup(1), :cup(0), :cup(1), :top]
+}
+
+test "2:3 isn't scaled, since 6:9 would hold 5 and 5 after ten marbles" {
+  expect Design(Proportions([2, 3])).scale == 1
+  expect Design(Proportions([6, 9])) == Design(Proportions([2, 3]))
 }
 
 test "a common factor doesn't make the design larger" {
   expect Design(Proportions([700, 700, 1400])).junction_count() == 1
 }
 
-test "a single cup still gets a junction" {
-  expect Design(Proportions([3])).exits.map(exit => exit.route) == [:cup(0), :top, :top, :top]
+test "a lone cup gets all four exits of a junction" {
+  expect Design(Proportions([3])).exits.map(exit => exit.route)
+    == [:cup(0), :cup(0), :cup(0), :cup(0)]
 }
 
 // Follows the routes from a junction, without reading the shares, and counts what reaches each cup.
@@ -58,7 +64,7 @@ test "the junctions form a tree that gives each cup its part" (parts: Parts) {
   design = Design(asked)
   var cups = List.filled(asked.parts.size, 0)
   expect pour(design, 0, design.round, edit cups) == design.junction_count()
-  expect cups == asked.parts.map(part => Int(part))
+  expect cups == asked.parts.map(part => design.scale * part)
   expect design.round <= 4 * asked.total
 }
 
@@ -67,5 +73,6 @@ test "each share is made of the fewest outlets" (parts: Parts) {
   asked = Proportions(parts + [1, 1])
   design = Design(asked)
   expect design.exits.count(exit => exit.route is not :junction(_))
-    == asked.parts.sum(part => digit_sum(part)) + digit_sum(design.round - asked.total)
+    == asked.parts.sum(part => digit_sum(design.scale * part))
+      + digit_sum(design.round - design.scale * asked.total)
 }

@@ -41,7 +41,9 @@ test "the picture alone gives each cup its part" (parts: Parts) {
   }
 
   expect picture.count("○") == design.junction_count()
-  for cup, part in asked.parts { expect (dealt.get("cup {cup_name(cup)}") else 0) == part }
+  for cup, part in asked.parts {
+    expect (dealt.get("cup {cup_name(cup)}") else 0) == design.scale * part
+  }
 }
 
 // The plain version has the library line up the columns.

@@ -5,7 +5,7 @@ import ./samples { Parts }
 
 test "it works out the cups and the launches that rolling gives" (parts: Parts, extra: u16) {
   design = Design(Proportions(parts + [1]))
-  marbles = Marbles(1 + Int(extra) % design.proportions.total)
+  marbles = Marbles(1 + Int(extra) % design.marbles_per_round())
   rolled = rotors.run(design, marbles)
   expect launches_to_deliver(design.exits, design.cup_count(), marbles) == rolled.launches()
   expect cups_after(design.exits, design.cup_count(), rolled.launches()) == rolled.cups

@@ -203,33 +203,33 @@ test "of eight runs, the median is the fourth" with scenarios {
 
                                            coins    coins    coins
         cup  part  ideal  rotors  off by  lowest  average  highest
-        A       1      5       5       0       3     4.50        6
-        B       1      5       5       0       4     5.50        7
+        A       1      5       5       0       3     5.50        9
+        B       1      5       5       0       1     4.50        7
 
                                                               coins   coins  coins
                                                       rotors   best  median  worst
-        furthest that a cup ever strayed, in marbles    0.50      1    1.50   2.50
-        launches from the top                             18     18      17     21
-        widest gap in use between a junction's exits       1      2       3      5
-        seed                                                     45      46     49
+        furthest that a cup ever strayed, in marbles    0.50      1    1.50      4
+        launches from the top                             10     10      10     10
+        widest gap in use between a junction's exits       1      3       1      6
+        seed                                                     43      47     44
 
         coin runs that strayed  less than the rotors  as far  further
         at their furthest                          0       0        8
-        at the last marble                         0       2        6
+        at the last marble                         0       1        7
 
         The furthest that any cup had strayed from its ideal, in marbles
 
               10 ┤
                  │
                  │
-                 │
-                 │
-                 │                                                        ·····
                  │                                                     ········
+                 │                                             ················
+                 │                                        ·····················
+                 │                                 ····························
                  │                        ·························xxxxxxxxxxxx
-               1 ┤           xxxxxxxxxxxxxxxxxxxxxxxxxxxxxxxxxxxxxx············
+               1 ┤           ······················xxxxxxxxxxxxxxxx············
                  │           ··········································
-                 │***********oooooooooooooooooooooooooooooooooooooooooooooooooo
+                 │*********************************oooooooooooooooooooooooooooo
                  │
                  │
                  │

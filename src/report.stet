@@ -11,7 +11,7 @@ import ./series { Series }
 pub fn describe_design(asked: Proportions, design: Design) -> Text {
   goal = if asked.text().size <= 40 { asked.text() } else { asked.parts.size.with_noun("cup") }
   junctions = design.junction_count().with_noun("junction")
-  returning = design.round - design.proportions.total
+  returning = design.returns_per_round()
   returns = if returning == 0 { "None" } else { "In all, {returning}/{design.round}" }
 
   """

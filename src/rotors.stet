@@ -151,11 +151,11 @@ pub fn run(design: Design, marbles: Marbles) -> Outcome {
   claim span(result.readings, marbles)
   claim are_exact(result.readings, model.landings, design.proportions)
 
-  // A round of launches delivers the total, and leaves every rotor where it began. So all rounds go
-  // alike, and the run ends as the first one stood after this many marbles.
-  total = design.proportions.total
-  earlier_rounds = (marbles - 1) / total
-  in_last_round = marbles - earlier_rounds * total
+  // A round of launches leaves every rotor where it began. So all rounds go alike, and the run ends
+  // as the first one stood after this many marbles.
+  per_round = design.marbles_per_round()
+  earlier_rounds = (marbles - 1) / per_round
+  in_last_round = marbles - earlier_rounds * per_round
 
   var machine = Machine(design)
   var meter = Meter(design.proportions, marbles)
@@ -165,7 +165,7 @@ pub fn run(design: Design, marbles: Marbles) -> Outcome {
   spec early_launches = machine.launches()
   spec all_launches = early_launches + earlier_rounds * design.round
   cups = List.filled_by(machine.cups.size, cup => {
-    machine.cups[cup] + earlier_rounds * design.proportions.parts[cup]
+    machine.cups[cup] + earlier_rounds * design.scale * design.proportions.parts[cup]
   })
 
   exit_uses = List.filled_by(design.exits.size, at => {
@@ -184,7 +184,7 @@ pub fn run(design: Design, marbles: Marbles) -> Outcome {
   }
 
   // The meter has to see the rest of the first round. No later one strays further.
-  machine.deliver_many(min(total, marbles) - in_last_round, edit meter)
+  machine.deliver_many(min(per_round, marbles) - in_last_round, edit meter)
   proof stays_balanced(design, machine.launches())
   readings = meter.finish(machine.cups)
   proof readings_are_exact(blank, readings, machine.model().landings, marbles, design.proportions)

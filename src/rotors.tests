@@ -11,7 +11,7 @@ test "the spec's rules hold after every marble" (parts: SmallParts) {
   design = Design(proportions_of(parts))
   total = parts.sum()
   var machine = Machine(design), expected = List.filled(parts.size, 0)
-  for delivered in 1..=3 * total {
+  for delivered in 1..=3 * design.scale * total {
     expected[machine.deliver()] += 1
     expect machine.cups == expected
     expect Outcome { cups: [], exit_uses: machine.exit_uses, readings: [] }.widest_gap() <= 1
@@ -63,7 +63,8 @@ test "repeating the first round is the same as rolling every marble" (
 ) {
   design = Design(proportions_of(parts))
   total = design.proportions.total
-  for marbles in [total, total + 1, 3 * total, 1 + 9 * Int(extra)] {
+  per_round = design.marbles_per_round()
+  for marbles in [total, total + 1, 3 * total, per_round, per_round + 1, 1 + 9 * Int(extra)] {
     expect run(design, marbles) == plain_run(design, marbles)
   }
 }

@@ -17,4 +17,9 @@ check 1545413533 20000003 2 $(seq 40)
 check 2119429610 20000000 3 1:0:65535
 check 1216537525 20000000 4 60000 $(seq 100)
 check 3551740780 5000000 5 $(seq 999001 1000000)
-check 695845930 3000000 18446744073709551615 7
+
+# These designs are scaled up.
+check 2868652613 3000000 18446744073709551615 7
+check 3733619463 20000003 6 3:2
+check 2198565841 20000003 7 262144:65537
+check 3598910252 20000003 8 $(seq 342 | sed 's/.*/1/')
