@@ -469,3 +469,386 @@ test "one run gets the plain report" with scenarios {
     )
   })
 }
+
+fn expect_whole_report(arguments: Str, expected: Str) {
+  outcome = run_command(arguments)
+  expect outcome.exit_code == 0 and outcome.stderr == ""
+  expect outcome.stdout == expected
+}
+
+test "1:1 is laid out as 2:2, and nothing goes back" with scenarios {
+  with_tool(() => {
+    expect_whole_report(
+      "1:1 -n 20 --seed 7",
+      """
+        A marble run for 1:1, with 1 junction
+
+        top ──○─┬── cup A  1/4
+                ├── cup B  1/4
+                ├── cup A  1/4
+                └── cup B  1/4
+
+        Each ○ is a junction with four exits. Beside each outlet is its share of the
+        launches from the top. None of them go back to be launched again.
+
+        After 20 marbles
+
+        cup  part  ideal  rotors  off by  coins  off by
+        A       1     10      10       0     11      +1
+        B       1     10      10       0      9      -1
+
+                                                      rotors  coins
+        furthest that a cup ever strayed, in marbles    0.50   3.50
+        launches from the top                             20     20
+        widest gap in use between a junction's exits       0      3
+
+        The furthest that any cup had strayed from its ideal, in marbles
+
+              10 ┤
+                 │
+                 │
+                 │
+                 │                                         xxxxxxxxxxxxxxxxxxxx
+                 │                               xxxxxxxxxx
+                 │                          xxxxx
+                 │                   xxxxxxx
+               1 ┤         xxxxxxxxxx
+                 │
+                 │*********oooooooooooooooooooooooooooooooooooooooooooooooooooo
+                 │
+                 │
+                 │
+                 │
+                 │
+           ≤ 0.1 ┤
+                 └┬─────────────────────────────────────────────┬─────────────┬
+                  1                                             10           20
+
+                  o rotors   x coins   * both        marbles delivered (log scales)
+
+        To flip the same coins again, add --seed 7
+
+        """,
+    )
+  })
+}
+
+test "3:2 takes 31 launches for 30 marbles" with scenarios {
+  with_tool(() => {
+    expect_whole_report(
+      "3:2 -n 30 --seed 2",
+      """
+        A marble run for 3:2, with 2 junctions
+
+        top ──○─┬── cup A            4/16
+                ├── cup B            4/16
+                ├── cup A            4/16
+                └─○─┬── cup B        1/16
+                    ├── cup A        1/16
+                    ├── cup B        1/16
+                    └── back to top  1/16
+
+        Each ○ is a junction with four exits. Beside each outlet is its share of the
+        launches from the top. In all, 1/16 of them go back to be launched again.
+
+        After 30 marbles
+
+        cup  part  ideal  rotors  off by  coins  off by
+        A       3     18      18       0     18       0
+        B       2     12      12       0     12       0
+
+                                                      rotors  coins
+        furthest that a cup ever strayed, in marbles    0.60   2.20
+        launches from the top                             31     30
+        widest gap in use between a junction's exits       1      5
+
+        The furthest that any cup had strayed from its ideal, in marbles
+
+              10 ┤
+                 │
+                 │
+                 │
+                 │
+                 │                                             xxxxxxxxxxxxxxxx
+                 │                                            x
+                 │                                          xx
+               1 ┤                                        xx
+                 │        xxxxxxxxxxxxxxxxxxxxxxxxxxxxxxxx
+                 │                               oooooooooooooooooooooooooooooo
+                 │********ooooooooooooooooooooooo
+                 │
+                 │
+                 │
+                 │
+           ≤ 0.1 ┤
+                 └┬───────────────────────────────────────┬───────────────────┬
+                  1                                       10                 30
+
+                  o rotors   x coins   * both        marbles delivered (log scales)
+
+        To flip the same coins again, add --seed 2
+
+        """,
+    )
+  })
+}
+
+test "a lone cup gets all four exits" with scenarios {
+  with_tool(() => {
+    expect_whole_report(
+      "0:7 -n 5 --seed 3",
+      """
+        A marble run for 0:7, with 1 junction
+
+        top ──○─┬── cup B  1/4
+                ├── cup B  1/4
+                ├── cup B  1/4
+                └── cup B  1/4
+
+        Each ○ is a junction with four exits. Beside each outlet is its share of the
+        launches from the top. None of them go back to be launched again.
+
+        After 5 marbles
+
+        cup  part  ideal  rotors  off by  coins  off by
+        A       0      0       0       0      0       0
+        B       7      5       5       0      5       0
+
+                                                      rotors  coins
+        furthest that a cup ever strayed, in marbles       0      0
+        launches from the top                              5      5
+        widest gap in use between a junction's exits       1      3
+
+        The furthest that any cup had strayed from its ideal, in marbles
+
+               1 ┤
+                 │
+                 │
+                 │
+                 │
+                 │
+                 │
+                 │
+                 │
+                 │
+                 │
+                 │
+                 │
+                 │
+                 │
+                 │
+           ≤ 0.1 ┤*************************************************************
+                 └┬───────────────────────────────────────────────────────────┬
+                  1                                                           5
+
+                  o rotors   x coins   * both        marbles delivered (log scales)
+
+        To flip the same coins again, add --seed 3
+
+        """,
+    )
+  })
+}
+
+test "10:20:30 is laid out as 2:4:6, and listed as it was typed" with scenarios {
+  with_tool(() => {
+    expect_whole_report(
+      "10:20:30 -n 100000 --seed 4",
+      """
+        A marble run for 10:20:30, with 2 junctions
+
+        top ──○─┬── cup C        4/16
+                ├── cup B        4/16
+                ├── back to top  4/16
+                └─○─┬── cup A    1/16
+                    ├── cup C    1/16
+                    ├── cup A    1/16
+                    └── cup C    1/16
+
+        Each ○ is a junction with four exits. Beside each outlet is its share of the
+        launches from the top. In all, 4/16 of them go back to be launched again.
+
+        After 100,000 marbles
+
+        cup  part      ideal  rotors  off by   coins   off by
+        A      10  16,666.67  16,667   +0.33  16,651   -15.67
+        B      20  33,333.33  33,333   -0.33  33,483  +149.67
+        C      30     50,000  50,000       0  49,866     -134
+
+                                                       rotors    coins
+        furthest that a cup ever strayed, in marbles     0.50   154.67
+        launches from the top                         133,333  132,798
+        widest gap in use between a junction's exits        1      685
+
+        The furthest that any cup had strayed from its ideal, in marbles
+
+           1,000 ┤
+                 │
+                 │
+                 │                                                            x
+             100 ┤                                                  xxxxxxxxxx
+                 │                                           xxxxxxx
+                 │                                          x
+                 │                                  xxxxxxxx
+              10 ┤                                xx
+                 │                   xxxxxxxxxxxxx
+                 │            xxxxxxx
+                 │        xxxx
+               1 ┤xxxxxxxx
+                 │ooooooooooooooooooooooooooooooooooooooooooooooooooooooooooooo
+                 │
+                 │
+           ≤ 0.1 ┤
+                 └┬───────────┬───────────┬───────────┬───────────┬───────────┬
+                  1           10          100         1k          10k      100k
+
+                  o rotors   x coins   * both        marbles delivered (log scales)
+
+        To flip the same coins again, add --seed 4
+
+        """,
+    )
+  })
+}
+
+test "six equal cups take four junctions, in many runs too" with scenarios {
+  with_tool(() => {
+    expect_whole_report(
+      "1:1:1:1:1:1 -n 60 --runs 100 --seed 5",
+      """
+        A marble run for 1:1:1:1:1:1, with 4 junctions
+
+        top ──○─┬── back to top  4/16
+                ├─○─┬── cup A    1/16
+                │   ├── cup B    1/16
+                │   ├── cup C    1/16
+                │   └── cup D    1/16
+                ├─○─┬── cup E    1/16
+                │   ├── cup F    1/16
+                │   ├── cup A    1/16
+                │   └── cup B    1/16
+                └─○─┬── cup C    1/16
+                    ├── cup D    1/16
+                    ├── cup E    1/16
+                    └── cup F    1/16
+
+        Each ○ is a junction with four exits. Beside each outlet is its share of the
+        launches from the top. In all, 4/16 of them go back to be launched again.
+
+        After 60 marbles, with the coins run 100 times
+
+                                           coins    coins    coins
+        cup  part  ideal  rotors  off by  lowest  average  highest
+        A       1     10      10       0       3     9.91       17
+        B       1     10      10       0       4    10.03       20
+        C       1     10      10       0       4    10.59       20
+        D       1     10      10       0       3     9.93       20
+        E       1     10      10       0       4     9.88       18
+        F       1     10      10       0       3     9.66       17
+
+                                                              coins   coins  coins
+                                                      rotors   best  median  worst
+        furthest that a cup ever strayed, in marbles    0.83   2.50       5  10.33
+        launches from the top                             80     85      76    104
+        widest gap in use between a junction's exits       0     12      10     29
+        seed                                                     36      45     71
+
+        coin runs that strayed  less than the rotors  as far  further
+        at their furthest                          0       0      100
+        at the last marble                         0       0      100
+
+        The furthest that any cup had strayed from its ideal, in marbles
+
+             100 ┤
+                 │
+                 │
+                 │
+                 │
+              10 ┤                                                      ·······
+                 │                                          ···················
+                 │                       ························xxxxxxxxxxxxxx
+                 │              ·····················xxxxxxxxxxxx··············
+                 │      ·············xxxxxxxxxxxxxxxx··················
+               1 ┤*******************oooooooooooooooooooooooooooooooooooooooooo
+                 │
+                 │
+                 │
+                 │
+           ≤ 0.1 ┤
+                 └┬────────────────────────────────┬──────────────────────────┬
+                  1                                10                        60
+
+                  o rotors   x coins   * both        marbles delivered (log scales)
+                  The x is the coin runs' median, and the dots are their range.
+
+        To see one run alone, give its seed and leave out --runs
+        To flip the same coins again, add --seed 5
+
+        """,
+    )
+  })
+}
+
+test "7:2:1 has no room to double" with scenarios {
+  with_tool(() => {
+    expect_whole_report(
+      "7:2:1 -n 20 --seed 6",
+      """
+        A marble run for 7:2:1, with 3 junctions
+
+        top ──○─┬── cup A            4/16
+                ├── back to top      4/16
+                ├─○─┬── cup A        1/16
+                │   ├── cup A        1/16
+                │   ├── cup B        1/16
+                │   └── cup A        1/16
+                └─○─┬── cup B        1/16
+                    ├── cup C        1/16
+                    ├── back to top  1/16
+                    └── back to top  1/16
+
+        Each ○ is a junction with four exits. Beside each outlet is its share of the
+        launches from the top. In all, 6/16 of them go back to be launched again.
+
+        After 20 marbles
+
+        cup  part  ideal  rotors  off by  coins  off by
+        A       7     14      14       0     14       0
+        B       2      4       4       0      4       0
+        C       1      2       2       0      2       0
+
+                                                      rotors  coins
+        furthest that a cup ever strayed, in marbles    0.60   1.80
+        launches from the top                             31     26
+        widest gap in use between a junction's exits       1      4
+
+        The furthest that any cup had strayed from its ideal, in marbles
+
+              10 ┤
+                 │
+                 │
+                 │
+                 │
+                 │
+                 │                                                xxxxxxxxxxxxx
+                 │                          xxxxxxxxxxxxxxxxxxxxxx
+               1 ┤
+                 │
+                 │         *****************ooooooooooooooooooooooooooooooooooo
+                 │
+                 │*********
+                 │
+                 │
+                 │
+           ≤ 0.1 ┤
+                 └┬─────────────────────────────────────────────┬─────────────┬
+                  1                                             10           20
+
+                  o rotors   x coins   * both        marbles delivered (log scales)
+
+        To flip the same coins again, add --seed 6
+
+        """,
+    )
+  })
+}
