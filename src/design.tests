@@ -1,4 +1,5 @@
-import ./samples { Parts }
+import ./proportions { Part }
+import ./samples { Parts, SmallParts, proportions_of }
 
 test "5:3:1 takes three junctions" {
   design = Design(Proportions([5, 3, 1]))
@@ -75,4 +76,54 @@ test "each share is made of the fewest outlets" (parts: Parts) {
   expect design.exits.count(exit => exit.route is not :junction(_))
     == asked.parts.sum(part => digit_sum(design.scale * part))
       + digit_sum(design.round - design.scale * asked.total)
+}
+
+// Rolls a round of launches, and looks at the cups at each multiple of the total.
+fn rolls_exactly(exits: [Exit], proportions: Proportions, round: Int) -> Bool {
+  var passes = List.filled(exits.size / 4, 0), cups = proportions.parts.map(_ => 0)
+  for _ in 0..round {
+    var route = Route.junction(0)
+    while route is :junction(junction) {
+      exit = 4 * junction + passes[junction] % 4
+      passes[junction] += 1
+      route = exits[exit].route
+    }
+
+    if route is :cup(cup) { cups[cup] += 1 }
+    ideal = proportions.parts.map(part => cups.sum() / proportions.total * part)
+    if cups.sum() % proportions.total == 0 and cups != ideal { return false }
+  }
+
+  true
+}
+
+fn expect_largest_scale_unless_inexact(asked: Proportions) {
+  lowest = asked.in_lowest_terms()
+  var round = 4, largest = 1
+  while round < lowest.total { round *= 4 }
+  while (largest + 1) * lowest.total <= round { largest += 1 }
+  scale = if rolls_exactly(lay_out(lowest, largest, round), lowest, round) { largest } else { 1 }
+
+  design = Design(asked)
+  expect design.round == round and design.scale == scale
+  expect design.exits == lay_out(lowest, scale, round)
+  expect rolls_exactly(design.exits, lowest, round)
+}
+
+test "the scale is the largest that fits, unless rolling shows it to be inexact" (
+  parts: SmallParts,
+) {
+  expect_largest_scale_unless_inexact(proportions_of(parts))
+}
+
+test "that holds for any three small parts, and for equal cups" {
+  for a in 1..=12 {
+    for b in 0..=12 {
+      for c in 0..=12 { expect_largest_scale_unless_inexact(Proportions([a, b, c])) }
+    }
+  }
+
+  for cups in 1..=32 {
+    expect_largest_scale_unless_inexact(Proportions(List.filled(cups, Part(1))))
+  }
 }

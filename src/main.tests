@@ -46,6 +46,15 @@ test "rotors are exact at a multiple of the sum, and coins aren't" with scenario
   })
 }
 
+test "2:3 leaves its spare outlets unused, so that ten marbles are exact" with scenarios {
+  with_tool(() => {
+    text = run_command("2:3 -n 10").stdout
+    expect text.contains("In all, 11/16 of them go back")
+    expect text.contains("\nA       2      4       4       0 ")
+    expect text.contains("\nB       3      6       6       0 ")
+  })
+}
+
 test "it charts both runs" with scenarios {
   with_tool(() => {
     expect run_command("5:3:1 -n 9000 --seed 1").stdout.contains("""

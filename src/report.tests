@@ -1,7 +1,37 @@
 import ./coins
 import ./proportions { Part }
 import ./rotors
-import ./samples { SmallParts }
+import ./samples { Parts, SmallParts, proportions_of }
+
+// Reads the report as a class would. With the parts unscaled, all but their sum would go back, and
+// the longest way down would have a junction for each factor of four in the round.
+fn expect_returns_add_up(asked: Proportions) {
+  total = asked.in_lowest_terms().total
+  var levels = 1
+  while 4.pow(levels) < total { levels += 1 }
+  round = 4.pow(levels)
+
+  text = describe_design(asked, Design(asked))
+  var returning = 0
+  for line in text.lines() {
+    (branch, some(outlet)) = line.cut_text("── ") else continue
+    expect (branch.char_count() - 5) / 4 <= levels
+    share = outlet.strip_prefix("back to top") else continue
+    returning += share.trim().trim_suffix("/{round}").to_int() else panic("it's a share of a round")
+  }
+
+  expect returning <= round - total
+  said = if returning == 0 { "None" } else { "In all, {returning}/{round}" }
+  expect text.contains(". {said} of them go back")
+}
+
+test "the share that goes back is the drawing's, and scaling adds no returns or levels" (
+  small: SmallParts,
+  large: Parts,
+) {
+  expect_returns_add_up(proportions_of(small))
+  expect_returns_add_up(Proportions(large + [1]))
+}
 
 // A cell without decimals has to be exact, and any other within half a hundredth.
 fn expect_shown(cell: Str, numerator: Int, denominator: Int) {
