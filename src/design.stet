@@ -9,7 +9,7 @@
 // The scale is the largest that fits the round, so 3:2 is laid out as 9:6. But that's only sure to
 // be exact after 15 marbles, and it has to be after 5 and 10 too. 3:2 is, while 2:3 as 6:9 holds
 // 5 and 5 after ten. Proportions like that keep a scale of 1.
-import ./exactness { is_exact_within_round }
+import ./exactness { ever_deals, is_exact_within_round }
 import ./proportions { Proportions, Total }
 
 // Where an exit leads. Junctions and cups are numbered from 0.
@@ -34,6 +34,9 @@ pub type Design {
 
   claim splits_evenly(@exits)
   claim forms_a_tree(@exits)
+
+  // Rotors hold the proportions at each multiple of the total within a round.
+  claim every multiple in 1..@scale { ever_deals(@exits, multiple, @proportions) }
 
 // Proofs give one number to each place that an exit can lead to. A junction has its own number, so
 // the top is 0, and the cups are negative.

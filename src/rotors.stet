@@ -5,6 +5,7 @@ import ./course {
   furthest_by, furthest_grows, hold, stray_counts, stray_of, surplus_of, surpluses_add_up,
 }
 import ./design { Design, Exit, cup_place, place, share_into }
+import ./exactness { deals, sent_to }
 import ./outcome { Marbles, Outcome }
 import ./proportions { Part, Proportions }
 import ./stray { History, Meter, are_exact, readings_are_exact, span }
@@ -177,7 +178,7 @@ pub fn run(design: Design, marbles: Marbles) -> Outcome {
     rounds_go_alike(design, earlier_rounds, early_launches - 1)
     whole_rounds_are_exact(design, earlier_rounds)
     stays_balanced(design, all_launches)
-    cups_are_fair(design, rolled(design, all_launches))
+    cups_are_fair(design, all_launches)
     prove cups == rolled(design, all_launches).cups
     prove exit_uses == rolled(design, all_launches).exit_uses
     prove rolled(design, all_launches).landings.size == marbles

@@ -2,12 +2,14 @@
 //
 // Say that the launches so far come to between n and n + 1 rounds. The top junction's exits take
 // turns, so each has been used between n and n + 1 times its share. The same then goes for the
-// junctions below, and so for each cup and its part. If the cups hold a whole multiple of the
-// total, they must all be at the low end or all at the high end.
+// junctions below, and so for each cup and its scaled part.
 //
 // After a whole number of rounds, the launches are at the high end of one round and the low end of
 // the next. So each exit has had just its share, every rotor is where it began, and the marbles
 // that follow go as the first ones did.
+//
+// A design is only scaled if it's exact at the multiples of the total within its first round, and
+// so within every round. Cups never lose marbles, so in between they're between two multiples.
 part of rotors
 
 // The exits that a rotor has already passed are one use ahead of its last exit.
@@ -114,48 +116,32 @@ proof fn exits_are_in_round(design: Design, run: Rolled, junctions: Int, rounds:
   }
 }
 
-spec fn are_in_round(cups: [Int], parts: [Part], rounds: Int) -> Bool {
+spec fn are_in_round(cups: [Int], parts: [Part], scale: Int, rounds: Int) -> Bool {
   cups.size == parts.size
-    and every cup in 0..cups.size { is_in_round(cups[cup], parts[cup], rounds) }
+    and every cup in 0..cups.size { is_in_round(cups[cup], scale * parts[cup], rounds) }
 }
 
 proof fn cups_are_in_round(design: Design, run: Rolled, rounds: Int) {
   require run.is_balanced(design, 0)
   require is_in_round(passes(run.exit_uses, 0), design.round, rounds)
-  claim are_in_round(run.cups, design.proportions.parts, rounds)
+  claim are_in_round(run.cups, design.proportions.parts, design.scale, rounds)
 
   exits_are_in_round(design, run, run.rotors.size, rounds)
   prove every cup in 0..run.cups.size {
-    is_in_round(run.cups[cup], design.proportions.parts[cup], rounds)
+    is_in_round(run.cups[cup], design.scale * design.proportions.parts[cup], rounds)
   } by {
     place_is_in_round(design.exits, run.exit_uses, cup_place(cup), rounds)
   }
 }
 
-proof fn total_is_in_round(cups: [Int], parts: [Part], rounds: Int) {
-  require are_in_round(cups, parts, rounds)
-  claim is_in_round(cups.sum(), parts.sum(), rounds)
-  claim if cups.sum() == rounds * parts.sum() {
-    every cup in 0..cups.size { cups[cup] == rounds * parts[cup] }
-  }
-
-  claim if cups.sum() == (rounds + 1) * parts.sum() {
-    every cup in 0..cups.size { cups[cup] == (rounds + 1) * parts[cup] }
-  }
+proof fn total_is_in_round(cups: [Int], parts: [Part], scale: Int, rounds: Int) {
+  require are_in_round(cups, parts, scale, rounds)
+  claim is_in_round(cups.sum(), scale * parts.sum(), rounds)
 
   if cups.size > 0 {
     last = cups.size - 1
-    total_is_in_round(cups[..last], parts[..last], rounds)
+    total_is_in_round(cups[..last], parts[..last], scale, rounds)
   }
-}
-
-proof fn cups_are_fair(design: Design, run: Rolled) {
-  require run.is_balanced(design, 0), passes(run.exit_uses, 0) >= 0
-  claim is_fair(run.cups, design.proportions)
-
-  rounds = passes(run.exit_uses, 0) / design.round
-  cups_are_in_round(design, run, rounds)
-  total_is_in_round(run.cups, design.proportions.parts, rounds)
 }
 
 // Each whole round of launches delivers something, which is why a marble can't circle forever.
@@ -168,7 +154,7 @@ proof fn launches_are_bounded(design: Design, launches: Int) {
   cups_are_in_round(design, rolled(design, launches), rounds)
 
   // The cups hold at least the total for each whole round, and the total is at least 1.
-  total_is_in_round(rolled(design, launches).cups, design.proportions.parts, rounds)
+  total_is_in_round(rolled(design, launches).cups, design.proportions.parts, design.scale, rounds)
 }
 
 // One run is just some whole rounds ahead of another, and those rounds had these landings.
@@ -181,7 +167,7 @@ spec fn Rolled.is_ahead_of(self, other: Rolled, design: Design, rounds: Int, fir
       @exit_uses[at] == other.exit_uses[at] + rounds * design.exits[at].share
     })
     and every cup in 0..@cups.size {
-      @cups[cup] == other.cups[cup] + rounds * design.proportions.parts[cup]
+      @cups[cup] == other.cups[cup] + rounds * design.scale * design.proportions.parts[cup]
     }
 }
 
@@ -191,14 +177,15 @@ proof fn whole_rounds_are_exact(design: Design, rounds: Int) {
 
   spec run = rolled(design, rounds * design.round)
   claim run.is_ahead_of(rolled(design, 0), design, rounds, run.landings)
-  claim run.landings.size == rounds * design.proportions.total
+  claim run.landings.size == rounds * design.marbles_per_round()
 
   stays_balanced(design, rounds * design.round)
   exits_are_in_round(design, run, run.rotors.size, rounds)
   exits_are_in_round(design, run, run.rotors.size, rounds - 1)
   cups_are_in_round(design, run, rounds)
-  total_is_in_round(run.cups, design.proportions.parts, rounds)
-  total_is_in_round(run.cups, design.proportions.parts, rounds - 1)
+  cups_are_in_round(design, run, rounds - 1)
+  total_is_in_round(run.cups, design.proportions.parts, design.scale, rounds)
+  total_is_in_round(run.cups, design.proportions.parts, design.scale, rounds - 1)
   prove every junction in 0..run.rotors.size {
     run.exit_uses[4 * junction] == run.exit_uses[4 * junction + 3] and run.rotors[junction] == 0
   }
@@ -266,23 +253,125 @@ proof fn landings_are_kept(design: Design, sooner: Int, later: Int) {
   }
 }
 
+// The pass down the tree that a design is checked by gives the same counts as rolling.
+proof fn is_sent_as_rolled(design: Design, run: Rolled, exits: Int) {
+  require run.is_balanced(design, 0), passes(run.exit_uses, 0) >= 0, 0 <= exits <= design.exits.size
+  decreases exits
+  claim every to: Int {
+    sent_to(design.exits[..exits], passes(run.exit_uses, 0), to)
+      == uses_into(design.exits[..exits], run.exit_uses[..exits], to)
+  }
+
+  if exits > 0 {
+    last = exits - 1
+    is_sent_as_rolled(design, run, last)
+    exits_are_in_round(design, run, run.rotors.size, passes(run.exit_uses, 0) / design.round)
+    if last >= 4 {
+      later_exits_send_none(design.exits, run.exit_uses, last, last / 4)
+    }
+
+    prove run.exit_uses[last] >= 0
+    prove run.exit_uses[last] == (passes(run.exit_uses, last / 4) + 3 - last % 4) / 4
+  }
+}
+
+proof fn later_exits_send_none(exits: [Exit], used: [Int], from: Int, to: Int) {
+  require used.size == exits.size, 0 <= from <= exits.size
+  require every at in from..exits.size { place(exits[at].route) != to }
+  claim uses_into(exits, used, to) == uses_into(exits[..from], used[..from], to)
+
+  if from < exits.size {
+    last = exits.size - 1
+    later_exits_send_none(exits[..last], used[..last], from, to)
+  }
+}
+
+// No cup is short of this multiple of its part once that many marbles have landed, or past it
+// before.
+spec fn pass_together(cups: [Int], multiple: Int, proportions: Proportions) -> Bool {
+  cups.size == proportions.parts.size and every cup, part in proportions.parts {
+    (cups.sum() < multiple * proportions.total or cups[cup] >= multiple * part)
+      and (cups.sum() > multiple * proportions.total or cups[cup] <= multiple * part)
+  }
+}
+
+proof fn exact_cups_add_up(cups: [Int], parts: [Part], multiple: Int) {
+  require cups.size == parts.size, every cup in 0..cups.size { cups[cup] == multiple * parts[cup] }
+  claim cups.sum() == multiple * parts.sum()
+
+  if cups.size > 0 {
+    exact_cups_add_up(cups[..cups.size - 1], parts[..cups.size - 1], multiple)
+  }
+}
+
+proof fn one_exact_moment_is_enough(design: Design, launches: Int, exact: Int, multiple: Int) {
+  require launches >= 0, exact >= 0
+  require every cup, part in design.proportions.parts {
+    rolled(design, exact).cups[cup] == multiple * part
+  }
+
+  claim pass_together(rolled(design, launches).cups, multiple, design.proportions)
+
+  stays_balanced(design, launches)
+  stays_balanced(design, exact)
+  exact_cups_add_up(rolled(design, exact).cups, design.proportions.parts, multiple)
+  landings_are_kept(design, min(launches, exact), max(launches, exact))
+}
+
+proof fn each_multiple_is_passed_together(design: Design, launches: Int, multiple: Int) {
+  require launches >= 0, multiple >= 0
+  claim pass_together(rolled(design, launches).cups, multiple, design.proportions)
+
+  rounds = multiple / design.scale
+  rest = multiple % design.scale
+  prove every part in design.proportions.parts {
+    multiple * part == rest * part + rounds * design.scale * part
+  }
+
+  if rest == 0 {
+    whole_rounds_are_exact(design, rounds)
+    one_exact_moment_is_enough(design, launches, rounds * design.round, multiple)
+  } else {
+    prove every early: Int {
+      if early >= 0 and deals(design.exits, early, rest, design.proportions) {
+        pass_together(rolled(design, launches).cups, multiple, design.proportions)
+      }
+    } by {
+      stays_balanced(design, early)
+      is_sent_as_rolled(design, rolled(design, early), design.exits.size)
+      rounds_go_alike(design, rounds, early)
+      one_exact_moment_is_enough(design, launches, early + rounds * design.round, multiple)
+    }
+  }
+}
+
+proof fn cups_are_fair(design: Design, launches: Int) {
+  require launches >= 0
+  claim is_fair(rolled(design, launches).cups, design.proportions)
+
+  stays_balanced(design, launches)
+  multiples = rolled(design, launches).cups.sum() / design.proportions.total
+  each_multiple_is_passed_together(design, launches, multiples)
+  each_multiple_is_passed_together(design, launches, multiples + 1)
+}
+
 // A round leaves every cup with just its share, so each stray is the one from a round before.
 proof fn strays_repeat(design: Design, launches: Int, time: Int) {
   spec run = rolled(design, launches).landings
-  spec total = design.proportions.total
+  spec per_round = design.marbles_per_round()
 
-  require launches >= 0, total <= time <= run.size
+  require launches >= 0, per_round <= time <= run.size
 
   claim stray_of(run[..time], design.proportions)
-    == stray_of(run[..time - total], design.proportions)
+    == stray_of(run[..time - per_round], design.proportions)
 
   first = rolled(design, design.round).landings
   whole_rounds_are_exact(design, 1)
   stays_balanced(design, design.round)
   rounds_go_alike(design, 1, launches)
   landings_are_kept(design, launches, launches + design.round)
-  prove run[..time] == first + run[..time - total]
-  surpluses_add_up(first, run[..time - total], design.proportions)
+  prove run[..time] == first + run[..time - per_round]
+  surpluses_add_up(first, run[..time - per_round], design.proportions)
   prove every cup in 0..design.proportions.parts.size {
     surplus_of(first, cup, design.proportions) == 0
   }
@@ -296,9 +385,9 @@ proof fn first_round_strays_furthest(
 ) {
   spec seen = rolled(design, seen_launches).landings
   spec run = rolled(design, launches).landings
-  spec total = design.proportions.total
+  spec per_round = design.marbles_per_round()
 
-  require seen_launches >= 0, launches >= 0, seen.size == min(total, run.size)
+  require seen_launches >= 0, launches >= 0, seen.size == min(per_round, run.size)
   decreases delivered
 
   claim furthest_by(run, delivered, design.proportions)
@@ -307,9 +396,9 @@ proof fn first_round_strays_furthest(
   landings_are_kept(design, min(seen_launches, launches), max(seen_launches, launches))
   if delivered > 0 {
     first_round_strays_furthest(design, seen_launches, launches, delivered - 1)
-    if total < delivered <= run.size {
+    if per_round < delivered <= run.size {
       strays_repeat(design, launches, delivered)
-      stray_counts(run[..delivered - total], run, delivered - 1, design.proportions)
+      stray_counts(run[..delivered - per_round], run, delivered - 1, design.proportions)
     }
   }
 }
