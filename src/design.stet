@@ -32,6 +32,10 @@ pub type Design {
     share_into(@exits, cup_place(cup)) == @scale * @proportions.parts[cup]
   }
 
+  // The rest lead back to the top, and no smaller round would be enough for the total.
+  claim share_into(@exits, place(:top)) == @round - @scale * @proportions.total
+  claim is_power_of_four(@round) and (@round == 4 or @round / 4 < @proportions.total)
+
   claim splits_evenly(@exits)
   claim forms_a_tree(@exits)
 
@@ -113,6 +117,9 @@ spec fn is_power_of_four(n: Int) -> Bool {
 pub fn Design.new(asked: Proportions) -> Design {
   claim asked.is_multiple_of(result.proportions)
 
+  // If it's scaled at all, there's no room to scale it further.
+  claim result.scale == 1 or share_into(result.exits, place(:top)) < result.proportions.total
+
   proportions = asked.in_lowest_terms()
   round = round_for(proportions.total)
   scale = round / proportions.total
@@ -131,6 +138,7 @@ fn lay_out(proportions: Proportions, scale: Int, round: Int) -> List<Exit> {
   claim is_wired(result, proportions.parts.size) and 4 * result[0].share == round
   claim splits_evenly(result) and forms_a_tree(result)
   claim every cup, part in proportions.parts { share_into(result, cup_place(cup)) == scale * part }
+  claim share_into(result, place(:top)) == round - scale * proportions.total
 
   var owed = proportions.parts.map(part => scale * part)
   var spare = round - scale * proportions.total
@@ -152,6 +160,7 @@ fn lay_out(proportions: Proportions, scale: Int, round: Int) -> List<Exit> {
 
     // The exits that are still open have just enough for what's owed.
     invariant owed.sum() + spare == open_share(exits, at)
+    invariant share_into(exits, place(:top)) == owed.sum() + round - scale * proportions.total
 
     share = exits[at].share
     cup = most_owed(owed)
@@ -180,13 +189,19 @@ pub fn Design.cup_count(self) -> Int { @proportions.parts.size }
 // These count the launches in a round that land in a cup, and those that go back to the top.
 pub fn Design.marbles_per_round(self) -> Int { @scale * @proportions.total }
 
-pub fn Design.returns_per_round(self) -> Int { @round - @marbles_per_round() }
+pub fn Design.returns_per_round(self) -> Int {
+  claim result == @exits.sum(exit => if exit.route is :top { exit.share } else { 0 })
+  claim result <= @round - @proportions.total
+
+  @round - @marbles_per_round()
+}
 
 // Counts the junctions on the longest way down.
 pub fn Design.levels(self) -> Int { @round.trailing_zeros() / 2 }
 
 fn round_for(total: Total) -> Int {
   claim result >= max(4, total) and is_power_of_four(result)
+  claim result == 4 or result / 4 < total
 
   var round = 4
   while round < total { round *= 4 }
@@ -196,7 +211,7 @@ fn round_for(total: Total) -> Int {
 // The new junction's exits lead back to the top until they're given another route.
 fn add_junction(edit exits: List<Exit>, arrivals: Int) {
   claim every to: Int {
-    if to != 0 { share_into(exits, to) == share_into(old exits, to) }
+    share_into(exits, to) == share_into(old exits, to) + if to == 0 { arrivals / 4 * 4 } else { 0 }
   }
 
   claim every to: Int {
@@ -223,6 +238,10 @@ fn connect(edit exits: List<Exit>, at: Int, route: Route) {
     if to != 0 {
       ways_into(exits, to) == ways_into(old exits, to) + Int(place(route) == to)
     }
+  }
+
+  claim if place(route) != 0 {
+    share_into(exits, 0) == share_into(old exits, 0) - (old exits)[at].share
   }
 
   claim open_share(exits, at + 1) == open_share(old exits, at + 1)

@@ -54,6 +54,14 @@ proof fn shares_are_chances(exit: Int, design: Design) {
   if exit >= 4 { shares_are_chances(design.way_into(exit / 4), design) }
 }
 
+// No junction is deeper than the total needs: the levels above it have too few paths between them.
+pub proof fn no_level_is_spare(junction: Int, design: Design) {
+  require 1 <= junction < design.exits.size / 4
+  claim 1 << (2 * level_of(design, junction)) < design.proportions.total
+
+  shares_are_chances(4 * junction, design)
+}
+
 proof fn flips_spell_the_way(exit: Int, flips: u64, design: Design) {
   require 0 <= exit < design.exits.size
   decreases exit
