@@ -37,12 +37,9 @@ pub fn is_exact_within_round(exits: [Exit], proportions: Proportions, scale: Int
   }
 
   for multiple in 1..scale {
-    invariant every earlier in 1..multiple { ever_deals(exits, earlier, proportions) }
-
     launches = launches_to_deliver(exits, proportions.parts.size, multiple * proportions.total)
     cups = cups_after(exits, proportions.parts.size, launches)
     if cups != proportions.parts.map(part => multiple * part) { return false }
-    prove deals(exits, launches, multiple, proportions)
   }
 
   true

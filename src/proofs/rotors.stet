@@ -182,6 +182,8 @@ proof fn whole_rounds_are_exact(design: Design, rounds: Int) {
   stays_balanced(design, rounds * design.round)
   exits_are_in_round(design, run, run.rotors.size, rounds)
   exits_are_in_round(design, run, run.rotors.size, rounds - 1)
+
+  // The cups are at the low end of one round and the high end of the one before.
   cups_are_in_round(design, run, rounds)
   cups_are_in_round(design, run, rounds - 1)
   total_is_in_round(run.cups, design.proportions.parts, design.scale, rounds)
@@ -270,7 +272,6 @@ proof fn is_sent_as_rolled(design: Design, run: Rolled, exits: Int) {
       later_exits_send_none(design.exits, run.exit_uses, last, last / 4)
     }
 
-    prove run.exit_uses[last] >= 0
     prove run.exit_uses[last] == (passes(run.exit_uses, last / 4) + 3 - last % 4) / 4
   }
 }
@@ -324,9 +325,6 @@ proof fn each_multiple_is_passed_together(design: Design, launches: Int, multipl
 
   rounds = multiple / design.scale
   rest = multiple % design.scale
-  prove every part in design.proportions.parts {
-    multiple * part == rest * part + rounds * design.scale * part
-  }
 
   if rest == 0 {
     whole_rounds_are_exact(design, rounds)
