@@ -69,6 +69,34 @@ To flip the same coins again, add --seed 1
 - `--runs` is how many times to run the coins, from 1 to 10,000. The runs times the marbles can be up
   to a billion.
 
+## How the spare outlets are used
+The proportions are put in lowest terms, and their shares are in the coarsest of quarters, sixteenths
+and so on that fit their sum. The parts are then multiplied by the largest whole number with which they
+still fit, and only what's left goes back to the top. So 1:1 is laid out as 2:2, 10:20:30 as 2:4:6, and
+3:2 as 9:6, while 5:3:1 has no room to double. That can take more junctions, but never a longer way down.
+
+```
+$ tmp/main 3:2 -n 30
+A marble run for 3:2, with 2 junctions
+
+top ──○─┬── cup A            4/16
+        ├── cup B            4/16
+        ├── cup A            4/16
+        └─○─┬── cup B        1/16
+            ├── cup A        1/16
+            ├── cup B        1/16
+            └── back to top  1/16
+
+Each ○ is a junction with four exits. Beside each outlet is its share of the
+launches from the top. In all, 1/16 of them go back to be launched again.
+…
+```
+
+**The parts aren't multiplied if the rotors would no longer be exact** at every multiple of the sum in
+lowest terms. Laid out as 6:9, 2:3 would hold 5 and 5 after ten marbles, so it stays as 2:3 and sends
+11/16 back. That's common with many cups. If a design sends a lot back, another order of the cups may
+send less.
+
 ## For a class: were the coins just unlucky?
 One coin run is an anecdote. Run them a thousand times to see what chance usually does, and the best
 that it does:
@@ -80,19 +108,19 @@ After 10 marbles, with the coins run 1,000 times
 
                                    coins    coins    coins
 cup  part  ideal  rotors  off by  lowest  average  highest
-A       1      5       5       0       0     5.05        9
-B       1      5       5       0       1     4.95       10
+A       1      5       5       0       0     5.07       10
+B       1      5       5       0       0     4.93       10
 
                                                       coins   coins  coins
                                               rotors   best  median  worst
 furthest that a cup ever strayed, in marbles    0.50   0.50    1.50      5
-launches from the top                             18     22      23     19
-widest gap in use between a junction's exits       1      6       5     10
-seed                                                     72     761    685
+launches from the top                             10     10      10     10
+widest gap in use between a junction's exits       1      1       3      6
+seed                                                      1     792    807
 
 coin runs that strayed  less than the rotors  as far  further
-at their furthest                          0      36      964
-at the last marble                         0     251      749
+at their furthest                          0      25      975
+at the last marble                         0     247      753
 
 The furthest that any cup had strayed from its ideal, in marbles
 
@@ -123,8 +151,8 @@ To see one run alone, give its seed and leave out --runs
 To flip the same coins again, add --seed 1
 ```
 
-About a quarter of the coin runs, 251, ended exact. But only 36 stayed as close as the rotors all the
-way, and none did better. To look at the worst, run `tmp/main 1:1 -n 10 --seed 685`.
+About a quarter of the coin runs, 247, ended exact. But only 25 stayed as close as the rotors all the
+way, and none did better. To look at the worst, run `tmp/main 1:1 -n 10 --seed 807`.
 
 The best, median and worst runs are ranked by the furthest that a cup ever strayed. The chart's median
 is worked out afresh in each column, so it needn't follow any one run.
@@ -150,9 +178,9 @@ A thousand runs of 10,000 marbles through those 497 junctions take 0.2 s and 5 M
 1,000 cups and 100,000 marbles each, take about 12 s and 40 MB. About 1 KB is kept of each run, and each
 core needs room for the one that it's working on.
 
-- The rotors are rolled for one round, which delivers the proportions' sum and leaves every rotor where
-  it began. Later rounds go just the same way, so they're added on. A large sum is therefore slow, and
-  the largest input takes about 40 seconds.
+- The rotors are rolled for one round, which delivers the sum of the parts as they're laid out, and
+  leaves every rotor where it began. Later rounds go just the same way, so they're added on. A large sum
+  is therefore slow, and the largest input takes about 40 seconds.
 - Every launch has its own coin flips. They're counted on all cores, and only the parts of the run that
   could hold a furthest stray are gone over marble by marble. src/coins/survey.stet explains how.
 
@@ -166,6 +194,11 @@ print them.
   requested proportions.
 - The drawing shows that tree: one line for each outlet, in order, with its branches, its cup and its
   share. That the shares line up in a column is only tested.
+- The share that's worked out as going back is what the "back to top" outlets add up to. The sentence
+  that prints it is only tested.
+- That share is never more than it would be with the parts not multiplied. The shares are no finer, and
+  no way down is longer, than the sum of those unmultiplied parts needs.
+- If the parts are multiplied at all, it's by the largest number that fits.
 
 **With rotors**
 - Every marble ends in exactly one cup, and none can circle forever.
@@ -179,8 +212,8 @@ print them.
 **With coins**
 - Every marble ends in exactly one cup. The cups hold just what they would if the seed's launches were
   rolled one at a time, however the run was cut into chunks and counted.
-- Of all the ways that a launch's flips can fall, each cup gets exactly its part in every round's
-  worth. So fair flips give each cup its share on average.
+- Of all the ways that a launch's flips can fall, each cup gets exactly its part, as it's laid out, in
+  every round's worth. So fair flips give each cup its share on average.
 
 **With both**
 - Each of the chart's 61 readings is exactly the furthest that any cup had strayed, after any marble up
@@ -222,6 +255,8 @@ That they pass is only tested.
 - That a design is always found, that it's for the proportions in lowest terms, and that each share is
   made of the fewest outlets. It isn't always the smallest exact design, since other shares may need
   fewer.
+- That the parts are multiplied whenever the largest multiplier leaves the rotors exact.
+  src/design.tests compares that choice with rolling the marbles.
 - That the program doesn't crash. Its indexes and arithmetic are proved safe, or checked as it runs.
 - That a seed gives the same report on different numbers of cores, in test/cores.sh. It can't try more
   than the machine has.
