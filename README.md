@@ -186,19 +186,21 @@ core needs room for the one that it's working on.
 
 ## What's proved
 These hold for any proportions, seed and number of marbles within the limits, in a run that finishes.
-They're about the numbers that each run works out, and stop short of the tables and the chart that
-print them.
+They're about the design and the counts that each run works out. Reading the command line, and turning
+those counts into sentences, tables and a chart, are only tested.
 
 **The design**
 - The junctions form a tree with four exits each, and the cups' shares of the launches are in the
   requested proportions.
 - The drawing shows that tree: one line for each outlet, in order, with its branches, its cup and its
   share. That the shares line up in a column is only tested.
-- The share that's worked out as going back is what the "back to top" outlets add up to. The sentence
-  that prints it is only tested.
-- That share is never more than it would be with the parts not multiplied. The shares are no finer, and
-  no way down is longer, than the sum of those unmultiplied parts needs.
-- If the parts are multiplied at all, it's by the largest number that fits.
+- The share of the launches that goes back is what the "back to top" outlets add up to.
+- Multiplying the parts never sends a larger share back. The shares stay in the coarsest of quarters,
+  sixteenths and so on that fit the sum before it's multiplied, and no way down is longer than those
+  need: one junction for quarters, two for sixteenths. That the parts are first put in lowest terms is
+  only tested.
+- If the parts are multiplied at all, it's by the largest number that fits. That they're multiplied
+  whenever that number leaves the rotors exact is only tested.
 
 **With rotors**
 - Every marble ends in exactly one cup, and none can circle forever.
@@ -206,19 +208,18 @@ print them.
   their sum. In between, each cup holds no less than at the multiple before, and no more than at the
   next.
 - No junction's exits ever differ in use by more than one.
-- A round leaves every rotor where it began. The cups and the exits' uses that are added on are just
-  what rolling every marble would give, and no later round strays further than the first.
+- The cups, and how often each exit was taken, are just what rolling every marble would give, though
+  only the first round is rolled.
 
 **With coins**
-- Every marble ends in exactly one cup. The cups hold just what they would if the seed's launches were
-  rolled one at a time, however the run was cut into chunks and counted.
-- Of all the ways that a launch's flips can fall, each cup gets exactly its part, as it's laid out, in
-  every round's worth. So fair flips give each cup its share on average.
+- Every marble ends in exactly one cup. The cups hold just what they would if the marbles were rolled
+  one at a time with the seed's flips, however the work is shared among the cores.
+- If the flips are fair, a launch's chance of landing in a cup is exactly that cup's share in the
+  drawing. So each cup gets its proportion on average. That the flips are fair is only tested.
 
 **With both**
-- Each of the chart's 61 readings is exactly the furthest that any cup had strayed, after any marble up
-  to then. None is missed and none is made up, and the last reading is at the last marble. That covers
-  the meter, the gauge's ceilings and the clearing of suspects.
+- The chart has 61 readings, one for each column, from the first marble to the last. Each is exactly
+  the furthest that any cup had strayed from its ideal, after any marble up to then.
 
 **With many coin runs**
 - Each seed is run once, in order, and has the cups, strays, launches and widest gap that it gives alone.
@@ -226,8 +227,10 @@ print them.
   their marbles.
 - At each of the 61 readings, the lowest, median and highest are those of all the runs' strays, so no
   run is outside the range.
-- Given a list of strays, the best, median and worst are the first, middle and last by rank, with equal
-  ones in order, and a score counts each once. Making those lists is only tested.
+- The best, median and worst runs are the first, middle and last by their strays, and runs that tie
+  stay in the order in which they were run. The counts of runs that strayed less than the rotors, as
+  far and further add up to all the runs. That the right strays are compared, and that each run is
+  counted in the right column, are only tested.
 - The stray at the last marble is that of the cup that's furthest from its ideal, above or below.
 
 To see what these mean exactly, read the claims on `draw`, `rotors.run` and `coins.run`, and their
@@ -245,8 +248,9 @@ That they pass is only tested.
 ## What's only tested
 - That the flips are the library's xoshiro256** and behave like true chance, and that a run with coins
   ends.
-- The coins' launches from the top and their widest gap. Both runs are compared in full with plain
-  versions in src/rotors.tests and src/coins.tests, and test/long-runs.sh checks long runs' reports.
+- The figures for the launches from the top and the widest gap at the last marble, for rotors and
+  coins alike. Both runs are compared in full with plain versions in src/rotors.tests and
+  src/coins.tests, and test/long-runs.sh checks long runs' reports.
 - Reading the command line, the headings, the tables, and where the chart puts each reading and dot.
 - The averages, and which of the score's columns a run goes in. src/report.tests runs each seed alone,
   and works out the tables for `--runs` by hand.
