@@ -35,3 +35,44 @@ The first three are NOTES.md's open questions, as a class would meet them.
 - **The "widest gap" is the one at the last marble,** while the stray two rows above it is the furthest
   ever. For the rotors, `1:1 -n 3` gives 1 and `1:1 -n 4` gives 0. Nothing tells the reader this, so the
   coins' gap could be taken for the widest that they ever had.
+
+## 2027-01-07, a second look, where the first didn't
+Again no wrong count, design or chart was found, and no crash. There's one very small bug, in memory.
+The two bugs above are still there.
+
+### What was tried
+- 4,475 proportions were run before and after the ticket. None sends more back, goes deeper or took more
+  launches, and each report that isn't multiplied is the same to the byte.
+- 2,229 whole reports matched the build from before the tuning, which rolls every marble. They had up to
+  four million marbles, each count at or beside a power of two.
+- The coins were compared with the exact odds, over 24 million runs with consecutive seeds, and cup by
+  cup in four long runs. They're fair.
+- 20,000 designs were run, many near where the way of counting changes. No run-time check failed, and
+  the shares always lined up.
+- 16 awkward designs were timed, with up to 9,672 junctions, or 998 empty cups, and 1 to 10,000 runs.
+  Ten million marbles took 2.5 s at most.
+- A reader that waits 70 s, a non-blocking pipe, signals, other locales, a small stack, Valgrind's memory
+  check, about 50 more command lines, and 1,200 repeats on a crowded machine.
+
+### Bugs
+1. **With `--runs`, memory still creeps up past ten million marbles in a run.** Take
+   `tmp/main 1000000 $(yes 1 | head -999) --runs 10 --seed 1`, on four cores. NOTES.md's rule 6 says that
+   `-n 100000000` should take no more than `-n 10000000`, give or take noise. In 15 tries each, it took
+   12,032 to 12,440 KB, against 11,248 to 11,632. So it isn't noise, but it's only 7%, and it may be the
+   rule's wording that should give. A single run stays within the noise.
+
+### For the owner to decide
+- **In a short run, the coins can usually beat the rotors.** With `2:2:3:3 -n 10 --runs 1000 --seed 1`,
+  506 coin runs strayed less than the rotors at their furthest, and 466 further. The counts are right:
+  the design deals C C C D D D A A B B. That's the opposite of the lesson, and nothing warns a teacher.
+  It's rare, at 10 of 4,347 small proportions run to their sum, and it fades with more marbles. Typed
+  as 3:3:2:2, only 92 beat the rotors.
+- **The ticket makes some rotors stray further.** For `21:11 -n 32 --runs 1000 --seed 1`, their stray
+  went from 1.13 to 1.94, and the coin runs that beat them from 3 to 167. The ticket doesn't rule it out.
+- **Without `--seed`, many runs aren't always new.** README.md says that the flips are "new each time",
+  and warns only of nearby seeds that are typed. But a fresh seed is below a million. With
+  `--runs 10000`, 14 of 1,000 tries shared runs with the try before, once 9,732 of them. Of 40 classes
+  of 30 who each ran `--runs 1000`, 28 had two pupils who shared some. Longer seeds are harder to type.
+- **README.md's figures for the largest inputs aren't the worst.** It gives about 12 s and 40 MB for the
+  most runs. `$(yes 983039 | head -999) 786431 -n 100000 --runs 10000` took 17 to 20 s and about 55 MB,
+  where the proportions in slow/billion.sh took 14 s and 40 MB.
