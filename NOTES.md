@@ -1,26 +1,21 @@
 # Notes
 
 ## Open questions
-- **Using the spare outlets can break rule 2. Is it right that the rule wins?** Laid out as 6:9, 2:3
-  would hold 5 and 5 after ten marbles, and not 4 and 6. So such proportions keep their parts as they
-  are, and 2:3 still sends 11/16 back, while 3:2 sends 1/16. This isn't rare: 1:2:2 and seven or eight
-  equal cups are among them, as are most with many cups.
-- **Should those try a smaller multiplier?** 2:3 would be exact as 4:6, with 6/16 going back. They
-  don't, since the ticket names only the largest, and doesn't list 20:0:30's report as changing.
-- **Is rule 2's sum the one in lowest terms?** It's taken to be, so 6:9 gets the design of 2:3, and is
-  exact every 5 marbles. If every 15 would do, it could send just 1/16 back.
+None.
 
 ## Rules that must always hold
 1. Every marble ends in exactly one cup. None is lost, counted twice or left circling.
 2. With rotors, the cups hold precisely the proportions that I asked for, whenever the number of
-   marbles delivered is a multiple of the proportions' sum.
+   marbles delivered is a multiple of the proportions' sum in lowest terms. This outranks using the
+   spare outlets.
 3. With rotors, no junction's exits ever differ in use by more than one.
 4. The drawing shows the run that was simulated: a tree of junctions with four exits each.
 5. The comparison is fair. The coins give each cup its share on average, and the chart never misses
    a moment at which any run strayed further.
 6. Ten million marbles through a few hundred junctions take seconds, in one run or in a thousand.
    Memory may grow with the runs, but not with the marbles. It levels off at a ceiling, by about ten
-   million in a run: a billion take no more than a hundred million, give or take noise.
+   million in a run: a billion take no more than a hundred million, give or take noise. With `--runs`,
+   a billion in all may take up to about 1 MB more.
 7. A seed gives the same report on any processor and any number of cores.
 8. With `--runs`, every figure for the coins is what I'd get by running each seed alone and working it
    out by hand. No run is left out or counted twice, and none ever strayed outside the chart's range.
@@ -37,12 +32,14 @@
 - The design is made for the proportions in lowest terms, so 50:30:10 gets the same one as 5:3:1.
 - The shares are in the coarsest of quarters, sixteenths and so on that fit the sum in lowest terms.
   The parts are multiplied by the largest whole number with which they still fit, unless the rotors
-  would then miss the proportions at some multiple of that sum. In that case they aren't multiplied.
+  would then miss the proportions at some multiple of that sum. In that case they aren't multiplied,
+  and no smaller multiplier is tried.
+- Multiplying the parts may make the rotors stray further between those multiples, as it does for 21:11.
 - The heading and the table of cups give the parts as they were typed.
 - There's always at least one junction. A lone cup gets all four of its exits.
 - A stray is the number of marbles by which one cup is above or below its ideal share of those
   delivered. The chart shows the furthest so far, so its lines never fall.
-- On the chart, a label of a million or more is shortened, as in 1M.
+- On the chart, a label is shortened only if that loses nothing, as in 1M. So 1,500,000 stays in full.
 - In the tables, a number without decimals is exact. Any other is rounded to two places, so "+0.00"
   is a near miss.
 - The heading gives the number of cups if the proportions would take more than 40 characters.

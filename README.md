@@ -171,8 +171,9 @@ on four cores with AVX-512. Without AVX-512 they're up to three times as long.
 | 1:10:45:120:210:252:210:120:45:10:1 | 18 | 14 ms | 2 MB |
 | 5:3:1 | 3 | 15 ms | 2 MB |
 
-Memory levels off by about ten million marbles, so a billion take about the same. Set `STET_CORES` to
-use fewer cores, which never changes the report.
+Memory levels off by about ten million marbles, so a billion take about the same. With `--runs`, a
+billion in all may take up to about 1 MB more than a hundred million. Set `STET_CORES` to use fewer
+cores, which never changes the report.
 
 A thousand runs of 10,000 marbles through those 497 junctions take 0.2 s and 5 MB. The most runs, with
 1,000 cups and 100,000 marbles each, take about 12 s and 40 MB. About 1 KB is kept of each run, and each
