@@ -861,3 +861,118 @@ test "7:2:1 has no room to double" with scenarios {
     )
   })
 }
+
+test "the widest gap is labeled as the one at the end" with scenarios {
+  with_tool(() => {
+    expect_whole_report(
+      "1:1 -n 4 --seed 1",
+      """
+        A marble run for 1:1, with 1 junction
+
+        top ──○─┬── cup A  1/4
+                ├── cup B  1/4
+                ├── cup A  1/4
+                └── cup B  1/4
+
+        Each ○ is a junction with four exits. Beside each outlet is its share of the
+        launches from the top. None of them go back to be launched again.
+
+        After 4 marbles
+
+        cup  part  ideal  rotors  off by  coins  off by
+        A       1      2       2       0      2       0
+        B       1      2       2       0      2       0
+
+                                                 rotors  coins
+        furthest a cup ever strayed, in marbles    0.50   0.50
+        launches from the top                         4      4
+        widest gap in use of exits, at the end        0      0
+
+        The furthest that any cup had strayed from its ideal, in marbles
+
+               1 ┤
+                 │
+                 │
+                 │
+                 │
+                 │*************************************************************
+                 │
+                 │
+                 │
+                 │
+                 │
+                 │
+                 │
+                 │
+                 │
+                 │
+           ≤ 0.1 ┤
+                 └┬───────────────────────────────────────────────────────────┬
+                  1                                                           4
+
+                  o rotors   x coins   * both        marbles delivered (log scales)
+
+        To flip the same coins again, add --seed 1
+
+        """,
+    )
+  })
+}
+
+test "nine-digit seeds fit beside the labels" with scenarios {
+  with_tool(() => {
+    expect_report(
+      "2:2:3:3 -n 20 --runs 1000 --seed 987654321",
+      """
+        After 20 marbles, with the coins run 1,000 times
+
+                                           coins    coins    coins
+        cup  part  ideal  rotors  off by  lowest  average  highest
+        A       2      4       4       0       0     3.97       10
+        B       2      4       4       0       0     4.12       12
+        C       3      6       6       0       0     5.84       13
+        D       3      6       6       0       0     6.07       12
+
+                                                             coins      coins      coins
+                                                 rotors       best     median      worst
+        furthest a cup ever strayed, in marbles    2.10          1          3       8.40
+        launches from the top                        31         33         36         29
+        widest gap in use of exits, at the end        1          3          7         11
+        seed                                             987654560  987654879  987654495
+
+        coin runs that strayed  less than the rotors  as far  further
+        at their furthest                        139      25      836
+        at the last marble                         0      12      988
+
+        The furthest that any cup had strayed from its ideal, in marbles
+
+              10 ┤
+                 │                                                      ·······
+                 │                                              ···············
+                 │                                   ··························
+                 │                          ·····························xxxxxx
+                 │                   ooooooooooooooooooooooooooooo*******oooooo
+                 │         ··························xxxxxxxxxxxxx·············
+                 │         oooooooooo·······xxxxxxxxx··························
+               1 ┤         ··········xxxxxxx···································
+                 │*********xxxxxxxxxx·········································
+                 │
+                 │
+                 │
+                 │
+                 │
+                 │
+           ≤ 0.1 ┤
+                 └┬─────────────────────────────────────────────┬─────────────┬
+                  1                                             10           20
+
+                  o rotors   x coins   * both        marbles delivered (log scales)
+                  The x is the coin runs' median, and the dots are their range.
+
+        To see one run alone, give its seed and leave out --runs
+        To flip the same coins again, add --seed 987654321
+
+        """,
+    )
+  })
+}
