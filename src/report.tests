@@ -147,3 +147,37 @@ test "strays that are printed alike are still ranked and scored apart" {
 }
 
 test "with one cup, every run ties" { expect_same_as_by_hand(Proportions([7]), 5, 1, 6) }
+
+// Returns each row of a single run's summary, as its label and its two figures.
+fn summary_after(asked: Proportions, marbles: Marbles, seed: u64) -> List<(Text, List<F64>)> {
+  design = Design(asked)
+  by_coins = coins.run(design, marbles, seed)
+  text = compare_cups(asked, design, marbles, rotors.run(design, marbles), by_coins)
+  table_text = text.split_text("\n\n").last() else panic("the summary comes last")
+  table_text.lines()[1..].map(row => {
+    label = row.cut_text("  ").0
+    figures = cells_after(text, label).map(cell => {
+      cell.replace(",", "").to_float() else panic("the cell has a number")
+    })
+
+    ("{label}", figures)
+  })
+}
+
+// A longer run begins with the same marbles, so a total or a record can only grow.
+test "a figure that can fall with more marbles is labeled as being at the end" (
+  parts: SmallParts,
+  first: u8,
+  more: u8,
+  seed: u64,
+) {
+  asked = proportions_of(parts)
+  sooner = summary_after(asked, Marbles(1 + Int(first)), seed)
+  later = summary_after(asked, Marbles(2 + Int(first) + Int(more)), seed)
+  expect sooner.size == 3
+  for row, (label, figures) in sooner {
+    for column, figure in figures {
+      expect later[row].1[column] >= figure or label.ends_with("at the end")
+    }
+  }
+}
