@@ -31,10 +31,10 @@ A       5  5,000   5,000       0  4,958     -42
 B       3  3,000   3,000       0  3,000       0
 C       1  1,000   1,000       0  1,042     +42
 
-                                              rotors   coins
-furthest that a cup ever strayed, in marbles    0.78   50.56
-launches from the top                         15,999  16,012
-widest gap in use between a junction's exits       1      97
+                                         rotors   coins
+furthest a cup ever strayed, in marbles    0.78   50.56
+launches from the top                    15,999  16,012
+widest gap in use of exits, at the end        1      97
 
 The furthest that any cup had strayed from its ideal, in marbles
 
@@ -111,12 +111,12 @@ cup  part  ideal  rotors  off by  lowest  average  highest
 A       1      5       5       0       0     5.07       10
 B       1      5       5       0       0     4.93       10
 
-                                                      coins   coins  coins
-                                              rotors   best  median  worst
-furthest that a cup ever strayed, in marbles    0.50   0.50    1.50      5
-launches from the top                             10     10      10     10
-widest gap in use between a junction's exits       1      1       3      6
-seed                                                      1     792    807
+                                                 coins   coins  coins
+                                         rotors   best  median  worst
+furthest a cup ever strayed, in marbles    0.50   0.50    1.50      5
+launches from the top                        10     10      10     10
+widest gap in use of exits, at the end        1      1       3      6
+seed                                                 1     792    807
 
 coin runs that strayed  less than the rotors  as far  further
 at their furthest                          0      25      975

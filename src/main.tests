@@ -38,10 +38,10 @@ test "rotors are exact at a multiple of the sum, and coins aren't" with scenario
       C       0      0       0       0      0       0
       D       1  1,000   1,000       0  1,042     +42
 
-                                                    rotors   coins
-      furthest that a cup ever strayed, in marbles    0.78   50.56
-      launches from the top                         15,999  16,012
-      widest gap in use between a junction's exits       1      97
+                                               rotors   coins
+      furthest a cup ever strayed, in marbles    0.78   50.56
+      launches from the top                    15,999  16,012
+      widest gap in use of exits, at the end        1      97
       """)
   })
 }
@@ -160,12 +160,12 @@ test "a thousand runs show what chance usually does" with scenarios {
         B       3     30      30       0      17    30.37       46
         C       1     10      10       0       2     9.96       21
 
-                                                              coins   coins  coins
-                                                      rotors   best  median  worst
-        furthest that a cup ever strayed, in marbles    0.78   2.11       6     16
-        launches from the top                            159    148     164    174
-        widest gap in use between a junction's exits       1     11       7     31
-        seed                                                    898     547    490
+                                                         coins   coins  coins
+                                                 rotors   best  median  worst
+        furthest a cup ever strayed, in marbles    0.78   2.11       6     16
+        launches from the top                       159    148     164    174
+        widest gap in use of exits, at the end        1     11       7     31
+        seed                                               898     547    490
 
         coin runs that strayed  less than the rotors  as far  further
         at their furthest                          0       0    1,000
@@ -215,12 +215,12 @@ test "of eight runs, the median is the fourth" with scenarios {
         A       1      5       5       0       3     5.50        9
         B       1      5       5       0       1     4.50        7
 
-                                                              coins   coins  coins
-                                                      rotors   best  median  worst
-        furthest that a cup ever strayed, in marbles    0.50      1    1.50      4
-        launches from the top                             10     10      10     10
-        widest gap in use between a junction's exits       1      3       1      6
-        seed                                                     43      47     44
+                                                         coins   coins  coins
+                                                 rotors   best  median  worst
+        furthest a cup ever strayed, in marbles    0.50      1    1.50      4
+        launches from the top                        10     10      10     10
+        widest gap in use of exits, at the end        1      3       1      6
+        seed                                                43      47     44
 
         coin runs that strayed  less than the rotors  as far  further
         at their furthest                          0       0        8
@@ -272,12 +272,12 @@ test "a coin run can stray less than the rotors, or as far" with scenarios {
         B       0      0       0       0       0        0        0
         C      30   4.20       5   +0.80       2     4.20        7
 
-                                                              coins   coins  coins
-                                                      rotors   best  median  worst
-        furthest that a cup ever strayed, in marbles    0.80   0.60    1.80   2.80
-        launches from the top                             20     19      34     19
-        widest gap in use between a junction's exits       1      4       9      4
-        seed                                                    109     112    122
+                                                         coins   coins  coins
+                                                 rotors   best  median  worst
+        furthest a cup ever strayed, in marbles    0.80   0.60    1.80   2.80
+        launches from the top                        20     19      34     19
+        widest gap in use of exits, at the end        1      4       9      4
+        seed                                               109     112    122
 
         coin runs that strayed  less than the rotors  as far  further
         at their furthest                          1       3       21
@@ -328,12 +328,12 @@ test "equal runs stay in order when the seed goes round to 0" with scenarios {
         A       1   0.33       0   -0.33       0     0.33        1
         B       2   0.67       1   +0.33       0     0.67        1
 
-                                                                             coins   coins                 coins
-                                                      rotors                  best  median                 worst
-        furthest that a cup ever strayed, in marbles    0.33                  0.33    0.33                  0.67
-        launches from the top                              1                     1       1                     1
-        widest gap in use between a junction's exits       1                     1       1                     1
-        seed                                                  18446744073709551615       0  18446744073709551614
+                                                                        coins   coins                 coins
+                                                 rotors                  best  median                 worst
+        furthest a cup ever strayed, in marbles    0.33                  0.33    0.33                  0.67
+        launches from the top                         1                     1       1                     1
+        widest gap in use of exits, at the end        1                     1       1                     1
+        seed                                             18446744073709551615       0  18446744073709551614
 
         coin runs that strayed  less than the rotors  as far  further
         at their furthest                          0       2        1
@@ -387,12 +387,12 @@ test "of two long runs, the median is the best" with scenarios {
         D       4   75,000   75,000       0   75,046      75,067   75,088
         E       1   18,750   18,750       0   18,580      18,752   18,924
 
-                                                                 coins    coins    coins
-                                                       rotors     best   median    worst
-        furthest that a cup ever strayed, in marbles     1.13   368.63   368.63   428.25
-        launches from the top                         300,000  300,000  300,000  300,000
-        widest gap in use between a junction's exits        0      345      345      670
-        seed                                                         8        8        7
+                                                            coins    coins    coins
+                                                  rotors     best   median    worst
+        furthest a cup ever strayed, in marbles     1.13   368.63   368.63   428.25
+        launches from the top                    300,000  300,000  300,000  300,000
+        widest gap in use of exits, at the end         0      345      345      670
+        seed                                                    8        8        7
 
         coin runs that strayed  less than the rotors  as far  further
         at their furthest                          0       0        2
@@ -443,10 +443,10 @@ test "one run gets the plain report" with scenarios {
         B       3     30      30       0     35      +5
         C       1     10      10       0      9      -1
 
-                                                      rotors  coins
-        furthest that a cup ever strayed, in marbles    0.78   6.33
-        launches from the top                            159    175
-        widest gap in use between a junction's exits       1     19
+                                                 rotors  coins
+        furthest a cup ever strayed, in marbles    0.78   6.33
+        launches from the top                       159    175
+        widest gap in use of exits, at the end        1     19
 
         The furthest that any cup had strayed from its ideal, in marbles
 
@@ -506,10 +506,10 @@ test "1:1 is laid out as 2:2, and nothing goes back" with scenarios {
         A       1     10      10       0     11      +1
         B       1     10      10       0      9      -1
 
-                                                      rotors  coins
-        furthest that a cup ever strayed, in marbles    0.50   3.50
-        launches from the top                             20     20
-        widest gap in use between a junction's exits       0      3
+                                                 rotors  coins
+        furthest a cup ever strayed, in marbles    0.50   3.50
+        launches from the top                        20     20
+        widest gap in use of exits, at the end        0      3
 
         The furthest that any cup had strayed from its ideal, in marbles
 
@@ -566,10 +566,10 @@ test "3:2 takes 31 launches for 30 marbles" with scenarios {
         A       3     18      18       0     18       0
         B       2     12      12       0     12       0
 
-                                                      rotors  coins
-        furthest that a cup ever strayed, in marbles    0.60   2.20
-        launches from the top                             31     30
-        widest gap in use between a junction's exits       1      5
+                                                 rotors  coins
+        furthest a cup ever strayed, in marbles    0.60   2.20
+        launches from the top                        31     30
+        widest gap in use of exits, at the end        1      5
 
         The furthest that any cup had strayed from its ideal, in marbles
 
@@ -623,10 +623,10 @@ test "a lone cup gets all four exits" with scenarios {
         A       0      0       0       0      0       0
         B       7      5       5       0      5       0
 
-                                                      rotors  coins
-        furthest that a cup ever strayed, in marbles       0      0
-        launches from the top                              5      5
-        widest gap in use between a junction's exits       1      3
+                                                 rotors  coins
+        furthest a cup ever strayed, in marbles       0      0
+        launches from the top                         5      5
+        widest gap in use of exits, at the end        1      3
 
         The furthest that any cup had strayed from its ideal, in marbles
 
@@ -684,10 +684,10 @@ test "10:20:30 is laid out as 2:4:6, and listed as it was typed" with scenarios 
         B      20  33,333.33  33,333   -0.33  33,483  +149.67
         C      30     50,000  50,000       0  49,866     -134
 
-                                                       rotors    coins
-        furthest that a cup ever strayed, in marbles     0.50   154.67
-        launches from the top                         133,333  132,798
-        widest gap in use between a junction's exits        1      685
+                                                  rotors    coins
+        furthest a cup ever strayed, in marbles     0.50   154.67
+        launches from the top                    133,333  132,798
+        widest gap in use of exits, at the end         1      685
 
         The furthest that any cup had strayed from its ideal, in marbles
 
@@ -755,12 +755,12 @@ test "six equal cups take four junctions, in many runs too" with scenarios {
         E       1     10      10       0       4     9.88       18
         F       1     10      10       0       3     9.66       17
 
-                                                              coins   coins  coins
-                                                      rotors   best  median  worst
-        furthest that a cup ever strayed, in marbles    0.83   2.50       5  10.33
-        launches from the top                             80     85      76    104
-        widest gap in use between a junction's exits       0     12      10     29
-        seed                                                     36      45     71
+                                                         coins   coins  coins
+                                                 rotors   best  median  worst
+        furthest a cup ever strayed, in marbles    0.83   2.50       5  10.33
+        launches from the top                        80     85      76    104
+        widest gap in use of exits, at the end        0     12      10     29
+        seed                                                36      45     71
 
         coin runs that strayed  less than the rotors  as far  further
         at their furthest                          0       0      100
@@ -826,10 +826,10 @@ test "7:2:1 has no room to double" with scenarios {
         B       2      4       4       0      4       0
         C       1      2       2       0      2       0
 
-                                                      rotors  coins
-        furthest that a cup ever strayed, in marbles    0.60   1.80
-        launches from the top                             31     26
-        widest gap in use between a junction's exits       1      4
+                                                 rotors  coins
+        furthest a cup ever strayed, in marbles    0.60   1.80
+        launches from the top                        31     26
+        widest gap in use of exits, at the end        1      4
 
         The furthest that any cup had strayed from its ideal, in marbles
 

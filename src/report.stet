@@ -132,9 +132,9 @@ fn summary_rows(design: Design, runs: [Summary]) -> List<List<Text>> {
   launches = runs.map(run => run.launches.with_commas())
   gaps = runs.map(run => run.widest_gap.with_commas())
   [
-    ["furthest that a cup ever strayed, in marbles"] + strays,
+    ["furthest a cup ever strayed, in marbles"] + strays,
     ["launches from the top"] + launches,
-    ["widest gap in use between a junction's exits"] + gaps,
+    ["widest gap in use of exits, at the end"] + gaps,
   ]
 }
 

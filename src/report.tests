@@ -99,9 +99,9 @@ fn expect_same_as_by_hand(asked: Proportions, marbles: Marbles, seed: u64, count
   }
 
   ranked = List.filled_by(count, at => (alone[at].furthest_stray(), at)).sorted()
-  strays = cells_after(text, "furthest that a cup ever strayed, in marbles")
+  strays = cells_after(text, "furthest a cup ever strayed, in marbles")
   launches = cells_after(text, "launches from the top")
-  gaps = cells_after(text, "widest gap in use between a junction's exits")
+  gaps = cells_after(text, "widest gap in use of exits, at the end")
   for column, place in [1, count.ceil_div(2), count] {
     (stray, at) = ranked[place - 1]
     expect_shown(strays[1 + column], stray, design.proportions.total)

@@ -1,6 +1,6 @@
 #!/bin/sh
 # Long runs print just what they did when each marble was rolled through each junction in turn. The
-# checksums are of that program's reports.
+# checksums are of that program's reports, with today's labels in the summary.
 set -eu
 
 check() {
@@ -10,16 +10,16 @@ check() {
   test "$found" = "$expected" || { echo "$marbles marbles into $* gave another report"; exit 1; }
 }
 
-check 2965025119 100000000 1 $(seq 250)
-check 2752151383 100000000 1 1:10:45:120:210:252:210:120:45:10:1
-check 3304487176 100000000 1 5:3:1
-check 1545413533 20000003 2 $(seq 40)
-check 2119429610 20000000 3 1:0:65535
-check 1216537525 20000000 4 60000 $(seq 100)
-check 3551740780 5000000 5 $(seq 999001 1000000)
+check 1903866026 100000000 1 $(seq 250)
+check 236131502 100000000 1 1:10:45:120:210:252:210:120:45:10:1
+check 2168140655 100000000 1 5:3:1
+check 3623110564 20000003 2 $(seq 40)
+check 3817428587 20000000 3 1:0:65535
+check 312502038 20000000 4 60000 $(seq 100)
+check 1706529755 5000000 5 $(seq 999001 1000000)
 
 # These designs are scaled up.
-check 2868652613 3000000 18446744073709551615 7
-check 3733619463 20000003 6 3:2
-check 2198565841 20000003 7 262144:65537
-check 3598910252 20000003 8 $(seq 342 | sed 's/.*/1/')
+check 2599297180 3000000 18446744073709551615 7
+check 3150160980 20000003 6 3:2
+check 2762204693 20000003 7 262144:65537
+check 3160470440 20000003 8 $(seq 342 | sed 's/.*/1/')

@@ -9,7 +9,7 @@ grep -Eq '^A marble run for 250 cups, with [3-9][0-9]{2} junctions' out
 tr -d , < out | awk '
   /^[A-Z]+ +[0-9]/ { cups++; by_coins += $6; if ($4 != 319 * $2) wrong++ }
   END { exit !(cups == 250 && by_coins == 10008625 && !wrong) }'
-grep -Eq "^widest gap in use between a junction's exits +[01] " out
+grep -Eq "^widest gap in use of exits, at the end +[01] " out
 
 # Each of the 250 averages is rounded by half a hundredth at most.
 timeout 20 "$PROGRAM" -n 10000 --runs 1000 $(seq 250) > out
