@@ -107,6 +107,23 @@ test "the seed that's printed repeats all the runs" with scenarios {
   })
 }
 
+// Returns the seeds that a class of 30 are given for the same command.
+fn seeds_of_class(arguments: Str) -> List<Int> {
+  List.filled_by(30, _ => {
+    seed = run_command(arguments).stdout.cut_text("--seed ").1?.trim().to_int()
+    seed else panic("the report gives the seed")
+  })
+}
+
+test "a fresh seed is below a million for one run, and below a billion for more" with scenarios {
+  (runs, limit) = each(("", 1_000_000), (" --runs 1", 1_000_000), (" --runs 2", 1_000_000_000))
+  with_tool(() => {
+    seeds = seeds_of_class("1:1 -n 1{runs}")
+    expect seeds.all(seed => 0 <= seed < limit)
+    expect seeds.any(seed => seed >= limit / 2)
+  })
+}
+
 test "it delivers 10,000 marbles by default" with scenarios {
   with_tool(() => {
     expect run_command("5:3:1").stdout.contains("After 10,000 marbles\n")
