@@ -12,6 +12,9 @@ import ./report
 import ./rotors
 import ./series { RunCount }
 
+// Nothing else is left to chance, so the seed is all that it takes to repeat a report.
+claim never uses Random except [fresh_seed]
+
 // Designs a marble run that fills cups in the given proportions, such as 5:3:1, and runs it
 // once with rotors and once or more with coin flips.
 data Options {
@@ -31,12 +34,26 @@ fn main() -> u8 {
     return cli.report(cli.invalid("marbles", system.unquoted_line(problem.message())))
   }
 
-  seed = options.seed else u64(Random.below(1_000_000))  // This is short enough to type back in.
+  seed = options.seed else fresh_seed(options.runs)
   demonstrate(asked, options.marbles, options.runs, seed) catch e {
     return io.report(1, "marbles: output was lost: {e}")
   }
 
   0
+}
+
+// This is short enough to type back in.
+fn fresh_seed(runs: RunCount) -> u64 {
+  // It's a single draw, used as it is, so every seed below the limit is equally likely.
+  claim Random.below.calls.size == 1
+  claim any Random.below(limit) returned drawn {
+    result == drawn and limit == if runs == 1 { 1_000_000 } else { 1_000_000_000 }
+  }
+
+  // Two tries seldom share a run, since each takes at most one in 100,000 of the seeds.
+  claim before Random.below(limit) { runs * 100_000 <= limit }
+
+  u64(Random.below(1_000_000))
 }
 
 // The design is printed first, so that there's something to read during a long run.
