@@ -22,6 +22,8 @@ None.
 9. No design sends a larger share of its launches back, or has a longer way down, than it would with
    its parts in lowest terms and not multiplied.
 10. The share that the report says goes back is just what the drawing's "back to top" outlets add up to.
+11. The seed that the report prints repeats that report exactly.
+12. A typed seed keeps the design, figures and chart that it gives today.
 
 ## Other rules
 - A junction flips two fair coins for each marble, so that each of its four exits is equally likely.
@@ -43,6 +45,8 @@ None.
 - In the tables, a number without decimals is exact. Any other is rounded to two places, so "+0.00"
   is a near miss.
 - The heading gives the number of cups if the proportions would take more than 40 characters.
+- A fresh seed is equally likely to be any number below its limit. That's a million for one run, even
+  with `--runs 1`, and a billion for more. Later runs' seeds may pass the limit.
 - Coin runs are ranked and scored by their exact strays, so two that are printed alike may not tie.
   Those that do tie stay in the order in which they were run, even where the seed goes round to 0.
 - Of an even number of runs or strays, the median is the earlier of the two in the middle.

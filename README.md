@@ -65,7 +65,8 @@ To flip the same coins again, add --seed 1
 - Write the proportions as `5:3:1` or `5 3 1`. There can be up to 1,000, each from 0 to 1,000,000.
 - `-n` is how many marbles to deliver, up to a billion. It's 10,000 by default. Choose a multiple of
   the proportions' sum to see the rotors come out exact.
-- `--seed` repeats an earlier run's coin flips. Without it, they're new each time.
+- `--seed` repeats an earlier run's coin flips. Without it, a fresh seed is drawn at random: below a
+  million for one run, and below a billion for more.
 - `--runs` is how many times to run the coins, from 1 to 10,000. The runs times the marbles can be up
   to a billion.
 
@@ -161,6 +162,15 @@ The first run has the seed, and each later run has the next number. After the la
 18446744073709551615, comes 0. Each is just the run that its seed gives alone, so **nearby seeds share
 runs**: `--seed 2` would repeat 999 of those above. For a whole new thousand, use `--seed 1001`.
 
+Without `--seed`, there's still a small chance that two tries of the same command share runs. Before
+a class pools its results, check that the seeds are at least as far apart as the number of runs.
+
+| Runs in each try | Two tries share some | Some two in a class of 30 do |
+|-|-|-|
+| 1 | 1 in a million | about 1 in 2,300 |
+| 1,000 | about 1 in 500,000 | about 1 in 1,150 |
+| 10,000 | about 1 in 50,000 | about 1 in 115 |
+
 ## Speed
 For a large run, try `tmp/main -n 100000000 $(seq 250)`. These times are for a hundred million marbles,
 on four cores with AVX-512. Without AVX-512 they're up to three times as long.
@@ -234,10 +244,15 @@ those counts into sentences, tables and a chart, are only tested.
   counted in the right column, are only tested.
 - The stray at the last marble is that of the cup that's furthest from its ideal, above or below.
 
+**Without `--seed`**
+- The fresh seed is one random draw, below a million for one run and below a billion for more, and
+  nothing else in the program is random. That the draw is even is up to Stet's library. That the report
+  uses that seed and prints it is only tested.
+
 To see what these mean exactly, read the claims on `draw`, `rotors.run` and `coins.run`, and their
 models in src/course.stet, src/rotors.stet and src/coins/model.stet. Those for many runs are in
-src/series.stet, src/ranking.stet and src/outcome.stet. src/proofs/rotors.stet explains why rotors are
-exact, and src/coins/fairness.stet why the coins are fair.
+src/series.stet, src/ranking.stet and src/outcome.stet, and those for the seed in src/main.stet.
+src/proofs/rotors.stet explains why rotors are exact, and src/coins/fairness.stet why the coins are fair.
 
 ## What's checked as it runs
 The proofs rely on three checks. If one failed, the program would stop without printing the results.

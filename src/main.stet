@@ -42,7 +42,7 @@ fn main() -> u8 {
   0
 }
 
-// This is short enough to type back in.
+// It's short enough to type back in. Each run uses up a seed, so many runs need a wider range.
 fn fresh_seed(runs: RunCount) -> u64 {
   // It's a single draw, used as it is, so every seed below the limit is equally likely.
   claim Random.below.calls.size == 1
@@ -53,7 +53,7 @@ fn fresh_seed(runs: RunCount) -> u64 {
   // Two tries seldom share a run, since each takes at most one in 100,000 of the seeds.
   claim before Random.below(limit) { runs * 100_000 <= limit }
 
-  u64(Random.below(1_000_000))
+  u64(Random.below(if runs == 1 { 1_000_000 } else { 1_000_000_000 }))
 }
 
 // The design is printed first, so that there's something to read during a long run.
