@@ -993,3 +993,179 @@ test "nine-digit seeds fit beside the labels" with scenarios {
     )
   })
 }
+
+test "when most coin runs beat the rotors, the report says to try more marbles" with scenarios {
+  with_tool(() => {
+    expect_report(
+      "2:2:3:3 -n 10 --runs 1000 --seed 1",
+      """
+        After 10 marbles, with the coins run 1,000 times
+
+                                           coins    coins    coins
+        cup  part  ideal  rotors  off by  lowest  average  highest
+        A       2      2       2       0       0     2.03        6
+        B       2      2       2       0       0     1.99        7
+        C       3      3       3       0       0     3.08        8
+        D       3      3       3       0       0     2.91        8
+
+                                                         coins   coins  coins
+                                                 rotors   best  median  worst
+        furthest a cup ever strayed, in marbles    2.10   0.80       2   5.30
+        launches from the top                        15     13      20     17
+        widest gap in use of exits, at the end        1      6       4      4
+        seed                                               652     956    908
+
+        coin runs that strayed  less than the rotors  as far  further
+        at their furthest                        506      28      466
+        at the last marble                         0      24      976
+
+        Chance can beat taking turns for a while. Try more marbles.
+
+        The furthest that any cup had strayed from its ideal, in marbles
+
+              10 ┤
+                 │
+                 │                                                 ············
+                 │                                             ················
+                 │                                 ····························
+                 │                        ooooooooooooooooooooooooooooooooooooo
+                 │           ··································xxxxxxxxxxxxxxxx
+                 │           ooooooooooooo·········xxxxxxxxxxxx················
+               1 ┤           ·············xxxxxxxxx····························
+                 │***********xxxxxxxxxxxxx·····································
+                 │
+                 │
+                 │
+                 │
+                 │
+                 │
+           ≤ 0.1 ┤
+                 └┬───────────────────────────────────────────────────────────┬
+                  1                                                          10
+
+                  o rotors   x coins   * both        marbles delivered (log scales)
+                  The x is the coin runs' median, and the dots are their range.
+
+        To see one run alone, give its seed and leave out --runs
+        To flip the same coins again, add --seed 1
+
+        """,
+    )
+  })
+}
+
+test "the coins win by beating the rotors more often than they lose, whatever ties" with scenarios {
+  with_tool(() => {
+    expect_report(
+      "5:1 -n 5 --runs 200 --seed 1",
+      """
+        After 5 marbles, with the coins run 200 times
+
+                                           coins    coins    coins
+        cup  part  ideal  rotors  off by  lowest  average  highest
+        A       5   4.17       5   +0.83       2     4.19        5
+        B       1   0.83       0   -0.83       0     0.81        3
+
+                                                         coins   coins  coins
+                                                 rotors   best  median  worst
+        furthest a cup ever strayed, in marbles    0.83   0.50    0.83   2.50
+        launches from the top                         6      8       6      5
+        widest gap in use of exits, at the end        1      2       4      3
+        seed                                                 1      79     78
+
+        coin runs that strayed  less than the rotors  as far  further
+        at their furthest                         61     102       37
+        at the last marble                        79      84       37
+
+        Chance can beat taking turns for a while. Try more marbles.
+
+        The furthest that any cup had strayed from its ideal, in marbles
+
+              10 ┤
+                 │
+                 │
+                 │
+                 │
+                 │                                   ··························
+                 │                ·············································
+                 │                ·············································
+               1 ┤                ·············································
+                 │···············································**************
+                 │···································************··············
+                 │···································
+                 │················*******************
+                 │················
+                 │****************
+                 │
+           ≤ 0.1 ┤
+                 └┬───────────────────────────────────────────────────────────┬
+                  1                                                           5
+
+                  o rotors   x coins   * both        marbles delivered (log scales)
+                  The x is the coin runs' median, and the dots are their range.
+
+        To see one run alone, give its seed and leave out --runs
+        To flip the same coins again, add --seed 1
+
+        """,
+    )
+  })
+}
+
+test "an even score isn't a win for the coins" with scenarios {
+  with_tool(() => {
+    expect_report(
+      "2:2:3:3 -n 10 --runs 5 --seed 25",
+      """
+        After 10 marbles, with the coins run 5 times
+
+                                           coins    coins    coins
+        cup  part  ideal  rotors  off by  lowest  average  highest
+        A       2      2       2       0       2     2.80        4
+        B       2      2       2       0       0     1.60        3
+        C       3      3       3       0       1        2        3
+        D       3      3       3       0       3     3.60        5
+
+                                                         coins   coins  coins
+                                                 rotors   best  median  worst
+        furthest a cup ever strayed, in marbles    2.10   1.10    2.10   2.30
+        launches from the top                        15     22      17     13
+        widest gap in use of exits, at the end        1      6       3      8
+        seed                                                28      29     27
+
+        coin runs that strayed  less than the rotors  as far  further
+        at their furthest                          2       1        2
+        at the last marble                         0       0        5
+
+        The furthest that any cup had strayed from its ideal, in marbles
+
+              10 ┤
+                 │
+                 │
+                 │
+                 │
+                 │                        oooooooooooooooooooooooooooooooo*****
+                 │           ··················································
+                 │           ooooooooooooo················xxxxxxxxxxxxxxxx·····
+               1 ┤           ·············xxxxxxxxxxxxxxxx·····················
+                 │***********xxxxxxxxxxxxx·························
+                 │
+                 │
+                 │
+                 │
+                 │
+                 │
+           ≤ 0.1 ┤
+                 └┬───────────────────────────────────────────────────────────┬
+                  1                                                          10
+
+                  o rotors   x coins   * both        marbles delivered (log scales)
+                  The x is the coin runs' median, and the dots are their range.
+
+        To see one run alone, give its seed and leave out --runs
+        To flip the same coins again, add --seed 25
+
+        """,
+    )
+  })
+}
