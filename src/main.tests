@@ -1,5 +1,6 @@
 // These tests run the real main on a simulated machine.
 import server/scenarios { run_command }
+import ./samples { SmallParts }
 
 fn with_tool(scene: fn()) { scenarios.run(main, autostart: false, scene) }
 
@@ -1167,5 +1168,54 @@ test "an even score isn't a win for the coins" with scenarios {
 
         """,
     )
+  })
+}
+
+// Reads the printed score, and checks all that's between it and the chart. Returns the sign of the
+// coins' lead, or none if there's no score.
+fn expect_advice_follows_score(arguments: Str) -> Int? {
+  advice = "Chance can beat taking turns for a while. Try more marbles."
+  outcome = run_command(arguments)
+  expect outcome.exit_code == 0
+  (_, some(from_score)) = outcome.stdout.cut_text("\nat their furthest") else {
+    expect not outcome.stdout.contains(advice)
+    return none
+  }
+
+  lines = from_score.cut_text("The furthest that any cup").0.lines()
+  counts = lines[0].words().map(cell => cell.replace(",", "").to_int() else panic("it's a count"))
+  lead = counts[0] - counts[2]
+  expect lines[2..].join("|") == if lead > 0 { "|{advice}|" } else { "" }
+  expect outcome.stdout.count(advice) == Int(lead > 0)
+  lead.sign()
+}
+
+// The coins only have a chance in a few short runs.
+test "the advice appears just when the printed score calls for it" (
+  parts: SmallParts,
+  marbles: u8,
+  runs: u8,
+  seed: u64,
+) with scenarios {
+  with_tool(() => {
+    asked = parts.map(part => "{part}").join(":")
+    _ = expect_advice_follows_score(
+      "{asked} -n {1 + marbles % 12} --runs {1 + runs % 6} --seed {seed}"
+    )
+  })
+}
+
+test "of a win, a draw and a loss for the coins, only the win gets the advice" with scenarios {
+  with_tool(() => {
+    var leads = Set<Int>()
+    for seed in 1..=12 {
+      expect expect_advice_follows_score("2:2:3:3 -n 10 --seed {seed}") is none
+      for runs in 2..=3 {
+        lead = expect_advice_follows_score("2:2:3:3 -n 10 --runs {runs} --seed {seed}")
+        leads.add(lead else panic("many runs have a score"))
+      }
+    }
+
+    expect leads == Set.of([-1, 0, 1])
   })
 }
