@@ -24,6 +24,9 @@ None.
 10. The share that the report says goes back is just what the drawing's "back to top" outlets add up to.
 11. The seed that the report prints repeats that report exactly.
 12. A typed seed keeps the design, figures and chart that it gives today.
+13. "Chance can beat taking turns for a while" appears just when the printed row "at their furthest"
+    has more runs under "less than the rotors" than under "further". So a draw doesn't get it, nor
+    does a single run.
 
 ## Other rules
 - A junction flips two fair coins for each marble, so that each of its four exits is equally likely.

@@ -155,6 +155,17 @@ To flip the same coins again, add --seed 1
 About a quarter of the coin runs, 247, ended exact. But only 25 stayed as close as the rotors all the
 way, and none did better. To look at the worst, run `tmp/main 1:1 -n 10 --seed 807`.
 
+In a short run **the coins can win**. With `2:2:3:3 -n 10 --runs 1000 --seed 1`, 506 runs strayed less
+than the rotors at their furthest, and 466 further. Whenever that row has more under "less than the
+rotors" than under "further", the report adds:
+
+```
+Chance can beat taking turns for a while. Try more marbles.
+```
+
+With 20 marbles it's 126 and 858. Another order of the cups may help too: typed as 3:3:2:2, only 92
+runs beat the rotors over ten marbles.
+
 The best, median and worst runs are ranked by the furthest that a cup ever strayed. The chart's median
 is worked out afresh in each column, so it needn't follow any one run.
 
@@ -270,6 +281,7 @@ That they pass is only tested.
 - Reading the command line, the headings, the tables, and where the chart puts each reading and dot.
 - The averages, and which of the score's columns a run goes in. src/report.tests runs each seed alone,
   and works out the tables for `--runs` by hand.
+- That the advice to try more marbles appears just when the printed score calls for it.
 - That the chart's scale fits the highest stray.
 - That the readings are evenly spaced, and at the same marbles in every run.
 - That a design is always found, that it's for the proportions in lowest terms, and that each share is

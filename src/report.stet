@@ -103,11 +103,14 @@ fn three_runs(design: Design, rotors: Outcome, coins: Series) -> Text {
 fn scores(design: Design, rotors: Outcome, coins: Series) -> Text {
   at_furthest = score(coins.runs.map(run => run.summary.furthest_stray), rotors.furthest_stray())
   at_last = score(coins.runs.map(run => run.last_stray), rotors.last_stray(design.proportions))
-  labeled_rows([
+  counts = labeled_rows([
     ["coin runs that strayed", "less than the rotors", "as far", "further"],
     score_row("at their furthest", at_furthest),
     score_row("at the last marble", at_last),
   ])
+
+  if at_furthest.less <= at_furthest.further { return counts }
+  counts + "\nChance can beat taking turns for a while. Try more marbles.\n"
 }
 
 fn score_row(label: Str, runs: Score) -> List<Text> {
