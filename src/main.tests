@@ -153,6 +153,17 @@ test "a bad number of runs is refused" with scenarios {
   })
 }
 
+test "a huge number is told its range" with scenarios {
+  with_tool(() => {
+    expect is_refused("1:1 -n 9223372036854775808", "--marbles: has to be from 1 to 1000000000 (")
+    expect is_refused("1:1 --runs {"9".repeat(41)}", "--runs: has to be from 1 to 10000 (")
+    expect is_refused(
+      "1:1 --seed 18446744073709551616",
+      "--seed: has to be from 0 to 18446744073709551615 (",
+    )
+  })
+}
+
 test "the help shows --runs" with scenarios {
   with_tool(() => { expect run_command("--help").stdout.contains("--runs K") })
 }
