@@ -1,5 +1,6 @@
 // These tests run the real main on a simulated machine.
-import server/scenarios { run_command }
+import big
+import server/scenarios { CommandResult, run_command }
 import ./samples { SmallParts }
 
 fn with_tool(scene: fn()) { scenarios.run(main, autostart: false, scene) }
@@ -161,6 +162,77 @@ test "a huge number is told its range" with scenarios {
       "1:1 --seed 18446744073709551616",
       "--seed: has to be from 0 to 18446744073709551615 (",
     )
+  })
+}
+
+table NumberOption | name_shown: Str | lowest: Str | highest: Str {
+  marbles          | "--marbles"     | "1"         | "1000000000"
+  runs             | "--runs"        | "1"         | "10000"
+  seed             | "--seed"        | "0"         | "18446744073709551615"
+}
+
+fn NumberOption.spellings(self, value: Str) -> List<Text> {
+  long: List<Text> = ["{@name_shown} {value}", "{@name_shown}={value}"]
+  if self is :marbles { long + ["-n {value}", "-n{value}"] } else { long }
+}
+
+fn refusal(message: Str) -> CommandResult {
+  CommandResult { exit_code: 2, stderr: "marbles: {message} (see --help)\n" }
+}
+
+fn whole(text: Str) -> big.Integer { big.Integer.parse_decimal(text) else panic("it's a number") }
+
+// No proportions are given, so a number that's allowed doesn't start a long run.
+fn expect_told_range_if_outside(option: NumberOption, value: Str) {
+  number = whole(value.trim_prefix("+"))
+  is_outside = number.compare(whole(option.lowest)) < 0 or number.compare(whole(option.highest)) > 0
+  told = refusal("{option.name_shown}: has to be from {option.lowest} to {option.highest}")
+  for spelling in option.spellings(value) { expect (run_command(spelling) == told) == is_outside }
+}
+
+type Sign = unsigned | plus | minus
+
+test "any whole number is told its option's range, just if it's outside it" (
+  option: NumberOption,
+  sign: Sign,
+  first: u64,
+  more: List<u64>,
+) with scenarios {
+  digits = ([first] + more).map(piece => "{piece}").join("")
+  with_tool(() => expect_told_range_if_outside(option, ["", "+", "-"][Int(sign)] + digits))
+}
+
+test "the range is told at the edges of each range, and of each size of integer" with scenarios {
+  option = each(NumberOption.all)
+  powers = [63, 64, 127].map(bits => whole("2").pow(Size(bits)))
+  with_tool(() => {
+    for edge in [whole("1"), whole(option.highest)] + powers {
+      for step in -1..=1 {
+        for sign in ["", "+", "-"] {
+          expect_told_range_if_outside(option, "{sign}{edge.add_int(step)}")
+        }
+      }
+    }
+  })
+}
+
+test "a value that isn't a number outside the range keeps its message" with scenarios {
+  huge = "9".repeat(50)
+  with_tool(() => {
+    for option in NumberOption.all {
+      for value in ["many", "+", "-", "+-5", "1e30", "{huge}x", "{huge}.0", "x={huge}"] {
+        for spelling in option.spellings(value) {
+          expect run_command("1:1 {spelling}")
+            == refusal("{option.name_shown} has to be an integer")
+        }
+      }
+    }
+
+    expect run_command("1:1 -n={huge}") == refusal("--marbles has to be an integer")
+    expect run_command("1:1 --marbles=-n{huge}") == refusal("--marbles has to be an integer")
+    expect run_command("1:1 --seed +5") == refusal("--seed has to be an integer")
+    expect run_command("1:1 --seed -0") == refusal("--seed is out of range")
+    expect run_command("1:1 -n {huge} --cups") == refusal("unknown option --cups")
   })
 }
 
