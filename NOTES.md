@@ -55,6 +55,8 @@ None.
 - Of an even number of runs or strays, the median is the earlier of the two in the middle.
 - The stray at the last marble is that of the cup that's furthest from its ideal then, above or below.
 - The chart's scale fits the highest stray of any run. A dot never hides an o, an x or a *.
-- If `-n` or `--runs` is out of its own range, the message gives that range. The one that says
-  "billion" is for two that are each allowed, but are too many together.
+- Any whole number outside the range of `-n`, `--runs` or `--seed` is told that range, whatever its
+  length and sign. The message that says "billion" is for two that are each allowed, but are too many
+  together.
+- A seed is typed without a sign. `+5` and `-0` are refused, but aren't told the range, as they're in it.
 - A bad command line exits with 2, and prints nothing on standard output.

@@ -65,8 +65,8 @@ To flip the same coins again, add --seed 1
 - Write the proportions as `5:3:1` or `5 3 1`. There can be up to 1,000, each from 0 to 1,000,000.
 - `-n` is how many marbles to deliver, up to a billion. It's 10,000 by default. Choose a multiple of
   the proportions' sum to see the rotors come out exact.
-- `--seed` repeats an earlier run's coin flips. Without it, a fresh seed is drawn at random: below a
-  million for one run, and below a billion for more.
+- `--seed` repeats an earlier run's coin flips. It can be from 0 to 18446744073709551615. Without it, a
+  fresh seed is drawn at random: below a million for one run, and below a billion for more.
 - `--runs` is how many times to run the coins, from 1 to 10,000. The runs times the marbles can be up
   to a billion.
 

@@ -8,6 +8,7 @@ import ./coins
 import ./design { Design }
 import ./outcome { Marbles, max_marbles }
 import ./proportions { Proportions }
+import ./ranges
 import ./report
 import ./rotors
 import ./series { RunCount }
@@ -29,7 +30,7 @@ Options is cli.Cli {
 }
 
 fn main() -> u8 {
-  options = cli.read<Options>("marbles") catch e { return cli.report(e) }
+  options = cli.read<Options>("marbles") catch e { return cli.report(with_range(e)) }
   asked = Proportions.parse(options.proportions) catch problem {
     return cli.report(cli.invalid("marbles", system.unquoted_line(problem.message())))
   }
@@ -40,6 +41,13 @@ fn main() -> u8 {
   }
 
   0
+}
+
+// If a whole number was refused for being outside its option's range, this gives the range.
+fn with_range(refusal: cli.Error) -> cli.Error {
+  at = refusal.position else return refusal
+  message = ranges.complaint("{refusal.name}", Env.args()[at]) else return refusal
+  cli.invalid("marbles", system.unquoted_line(message))
 }
 
 // It's short enough to type back in. Each run uses up a seed, so many runs need a wider range.

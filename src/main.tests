@@ -236,8 +236,20 @@ test "a value that isn't a number outside the range keeps its message" with scen
   })
 }
 
-test "the help shows --runs" with scenarios {
-  with_tool(() => { expect run_command("--help").stdout.contains("--runs K") })
+test "the help shows each option" with scenarios {
+  with_tool(() => {
+    expect run_command("--help").stdout == """
+      usage: marbles [options] [PROPORTION...]
+      Designs a marble run that fills cups in the given proportions, such as 5:3:1, and runs it
+      once with rotors and once or more with coin flips.
+        PROPORTION       a whole number for each cup, as in 5 3 1 or 5:3:1
+        -n, --marbles N  how many marbles to deliver (10000 by default)
+        --runs K         how many times to run the coins, each with the next seed (1 by default)
+        --seed N         repeat an earlier run's coin flips
+        -h, --help
+
+      """
+  })
 }
 
 // The report has the design that the proportions get with no options, and then just these results.

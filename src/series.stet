@@ -6,7 +6,9 @@ import ./outcome { Marbles, Outcome, Summary }
 import ./ranking { Spread }
 import ./stray { Reading, reading_count }
 
-pub type RunCount = Int where 1 <= it <= 10_000, "has to be from 1 to 10000"
+pub const max_runs = 10_000
+
+pub type RunCount = Int where 1 <= it <= max_runs, "has to be from 1 to 10000"
 
 // A run has a count for every cup, so only this many runs' counts are held at once.
 const runs_per_batch = 32
