@@ -196,13 +196,23 @@ Memory levels off by about ten million marbles, so a billion take about the same
 billion in all may take up to about 1 MB more than a hundred million. Set `STET_CORES` to use fewer
 cores, which never changes the report.
 
-A thousand runs of 10,000 marbles through those 497 junctions take 0.2 s and 5 MB. The most runs, with
-1,000 cups and 100,000 marbles each, take about 12 s and 40 MB. About 1 KB is kept of each run, and each
-core needs room for the one that it's working on.
+A thousand runs of 10,000 marbles through those 497 junctions take 0.2 s and 5 MB. About 1 KB is kept
+of each run, and each core needs room for the one that it's working on.
+
+The most runs, `-n 100000 --runs 10000`, took up to **57 s and 61 MB**. They're slowest with thousands
+of junctions that send about three launches in four back. These are the highest figures from a few
+tries of each, on a machine whose times varied by up to half. The first two rows are the heaviest
+inputs found, and there may be heavier ones.
+
+| Proportions | Junctions | Time | Memory |
+|-|-|-|-|
+| 998 parts of 65535, then 983039 and 786431 | 8,012 | 57 s | 52 MB |
+| 987 parts of 262143, then 13 of 786431 | 9,017 | 50 s | 61 MB |
+| 999 parts of 983039, then 786431 | 9,673 | 27 s | 58 MB |
 
 - The rotors are rolled for one round, which delivers the sum of the parts as they're laid out, and
   leaves every rotor where it began. Later rounds go just the same way, so they're added on. A large sum
-  is therefore slow, and the largest input takes about 40 seconds.
+  is therefore slow, and one run of a billion marbles took up to 71 s and 11 MB, for the table's last row.
 - Every launch has its own coin flips. They're counted on all cores, and only the parts of the run that
   could hold a furthest stray are gone over marble by marble. src/coins/survey.stet explains how.
 
@@ -278,6 +288,8 @@ That they pass is only tested.
 - The figures for the launches from the top and the widest gap at the last marble, for rotors and
   coins alike. Both runs are compared in full with plain versions in src/rotors.tests and
   src/coins.tests, and test/long-runs.sh checks long runs' reports.
+- That a whole number outside the range of `-n`, `--runs` or `--seed` is told that range. Only the
+  comparison with the range is proved, in src/ranges.stet.
 - Reading the command line, the headings, the tables, and where the chart puts each reading and dot.
 - The averages, and which of the score's columns a run goes in. src/report.tests runs each seed alone,
   and works out the tables for `--runs` by hand.
@@ -294,6 +306,6 @@ That they pass is only tested.
   than the machine has.
 - That a seed gives the same report with AVX-512 and with AVX2, in test/processors.sh. That one needs
   Valgrind, and is skipped without it. Older processors and ARM aren't compared.
-- Speed, in test/ten-million.sh. slow/billion.sh runs the largest input.
+- Speed, in test/ten-million.sh. slow/billion.sh runs the largest inputs, but doesn't time them.
 - That a billion marbles take no more memory than a hundred million, give or take 300 KB of noise, in
   one run or in four. That's test/memory.sh, which needs GNU time, and is skipped without it.
