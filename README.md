@@ -267,8 +267,8 @@ those counts into sentences, tables and a chart, are only tested.
 
 **Without `--seed`**
 - The fresh seed is one random draw, below a million for one run and below a billion for more, and
-  nothing else in the program is random. That the draw is even is up to Stet's library. That the report
-  uses that seed and prints it is only tested.
+  nothing else in the program is random. That the draw is even is up to Stet's library. That the draw is
+  told the number of runs, and that the report uses its seed and prints it, are only tested.
 
 To see what these mean exactly, read the claims on `draw`, `rotors.run` and `coins.run`, and their
 models in src/course.stet, src/rotors.stet and src/coins/model.stet. Those for many runs are in

@@ -158,6 +158,7 @@ test "a huge number is told its range" with scenarios {
   with_tool(() => {
     expect is_refused("1:1 -n 9223372036854775808", "--marbles: has to be from 1 to 1000000000 (")
     expect is_refused("1:1 --runs {"9".repeat(41)}", "--runs: has to be from 1 to 10000 (")
+    expect is_refused("1:1 -n 0{"1".repeat(5000)}", "--marbles: has to be from 1 to 1000000000 (")
     expect is_refused(
       "1:1 --seed 18446744073709551616",
       "--seed: has to be from 0 to 18446744073709551615 (",
@@ -180,7 +181,9 @@ fn refusal(message: Str) -> CommandResult {
   CommandResult { exit_code: 2, stderr: "marbles: {message} (see --help)\n" }
 }
 
-fn whole(text: Str) -> big.Integer { big.Integer.parse_decimal(text) else panic("it's a number") }
+fn whole(text: Str) -> big.Integer {
+  big.Integer.parse_decimal(text, text.size) else panic("it's a number")
+}
 
 // No proportions are given, so a number that's allowed doesn't start a long run.
 fn expect_told_range_if_outside(option: NumberOption, value: Str) {
