@@ -18,9 +18,12 @@ fn expect_report(arguments: Str, file: Str) {
   expect no_options.stdout.cut_text("After ").0 == expected.cut_text("After ").0
 }
 
-fn is_refused(arguments: Str, message: Str) -> Bool {
-  outcome = run_command(arguments)
-  outcome.exit_code == 2 and outcome.stdout == "" and outcome.stderr.contains(message)
+fn refusal(message: Str) -> CommandResult {
+  CommandResult { exit_code: 2, stderr: "marbles: {message} (see --help)\n" }
+}
+
+fn printed_seed(outcome: CommandResult) -> u64 {
+  outcome.stdout.cut_text("--seed ").1?.trim().to_u64() else panic("the report gives the seed")
 }
 
 test "it prints the design" with scenarios {
@@ -109,32 +112,22 @@ test "a common factor changes neither the strays nor the chart" with scenarios {
 test "the seed that's printed repeats the run" with scenarios {
   with_tool(() => {
     first = run_command("5:3:1")
-    seed = first.stdout.cut_text("--seed ").1 else panic("the report gives the seed")
-    expect run_command("5:3:1 --seed {seed.trim()}") == first
+    expect run_command("5:3:1 --seed {printed_seed(first)}") == first
   })
 }
 
 test "the seed that's printed repeats all the runs" with scenarios {
   with_tool(() => {
     first = run_command("5:3:1 -n 90 --runs 5")
-    seed = first.stdout.cut_text("--seed ").1 else panic("the report gives the seed")
-    expect run_command("5:3:1 -n 90 --runs 5 --seed {seed.trim()}") == first
-  })
-}
-
-// Returns the seeds that a class of 30 are given for the same command.
-fn seeds_of_class(arguments: Str) -> List<Int> {
-  List.filled_by(30, _ => {
-    seed = run_command(arguments).stdout.cut_text("--seed ").1?.trim().to_int()
-    seed else panic("the report gives the seed")
+    expect run_command("5:3:1 -n 90 --runs 5 --seed {printed_seed(first)}") == first
   })
 }
 
 test "a fresh seed is below a million for one run, and below a billion for more" with scenarios {
   (runs, limit) = each(("", 1_000_000), (" --runs 1", 1_000_000), (" --runs 2", 1_000_000_000))
   with_tool(() => {
-    seeds = seeds_of_class("1:1 -n 1{runs}")
-    expect seeds.all(seed => 0 <= seed < limit)
+    seeds = List.filled_by(30, _ => printed_seed(run_command("1:1 -n 1{runs}")))
+    expect seeds.all(seed => seed < limit)
     expect seeds.any(seed => seed >= limit / 2)
   })
 }
@@ -147,35 +140,40 @@ test "it delivers 10,000 marbles by default" with scenarios {
 
 test "a bad command line is refused, with the reason" with scenarios {
   with_tool(() => {
-    expect is_refused("", "give at least one proportion above 0")
-    expect is_refused("5 -3", "\"-3\" isn't a whole number from 0 to 1,000,000")
-    expect is_refused("1:".repeat(1000) + "1", "at most 1,000 cups")
-    expect is_refused("1:2 -n 0", "--marbles: has to be from 1 to 1000000000")
-    expect is_refused("1:2 -n 1000000001", "--marbles: has to be from 1 to 1000000000")
+    expect run_command("") == refusal("give at least one proportion above 0, as in 5:3:1")
+    expect run_command("5 -3") == refusal("\"-3\" isn't a whole number from 0 to 1,000,000")
+    expect run_command("1:".repeat(1000) + "1") == refusal("a run can have at most 1,000 cups")
+    expect run_command("1:2 -n 0") == refusal("--marbles: has to be from 1 to 1000000000")
+    expect run_command("1:2 -n 1000000001") == refusal("--marbles: has to be from 1 to 1000000000")
   })
 }
 
 test "a bad number of runs is refused" with scenarios {
   with_tool(() => {
     for runs in ["0", "-1", "10001", "9223372036854775807"] {
-      expect is_refused("5:3:1 -n 9 --runs {runs}", "--runs: has to be from 1 to 10000")
+      expect run_command("5:3:1 -n 9 --runs {runs}") == refusal("--runs: has to be from 1 to 10000")
     }
 
-    for runs in ["many", "2.5", "1,000"] { expect is_refused("5:3:1 --runs {runs}", "--runs") }
-    expect is_refused("5:3:1 -n 100001 --runs 10000", "billion")
-    expect is_refused("5:3:1 -n 142857143 --runs 7", "billion")  // This is one marble too many.
+    for runs in ["many", "2.5", "1,000"] {
+      expect run_command("5:3:1 --runs {runs}") == refusal("--runs has to be an integer")
+    }
+
+    too_many = refusal("--runs times --marbles can be at most a billion")
+    expect run_command("5:3:1 -n 100001 --runs 10000") == too_many
+    expect run_command("5:3:1 -n 142857143 --runs 7") == too_many  // This is one marble too many.
   })
 }
 
 test "a huge number is told its range" with scenarios {
   with_tool(() => {
-    expect is_refused("1:1 -n 9223372036854775808", "--marbles: has to be from 1 to 1000000000 (")
-    expect is_refused("1:1 --runs {"9".repeat(41)}", "--runs: has to be from 1 to 10000 (")
-    expect is_refused("1:1 -n 0{"1".repeat(5000)}", "--marbles: has to be from 1 to 1000000000 (")
-    expect is_refused(
-      "1:1 --seed 18446744073709551616",
-      "--seed: has to be from 0 to 18446744073709551615 (",
-    )
+    expect run_command("1:1 -n 9223372036854775808")
+      == refusal("--marbles: has to be from 1 to 1000000000")
+    expect run_command("1:1 --runs {"9".repeat(41)}")
+      == refusal("--runs: has to be from 1 to 10000")
+    expect run_command("1:1 -n 0{"1".repeat(5000)}")
+      == refusal("--marbles: has to be from 1 to 1000000000")
+    expect run_command("1:1 --seed 18446744073709551616")
+      == refusal("--seed: has to be from 0 to 18446744073709551615")
   })
 }
 
@@ -188,10 +186,6 @@ table NumberOption | name_shown: Str | lowest: Str | highest: Str {
 fn NumberOption.spellings(self, value: Str) -> List<Text> {
   long: List<Text> = ["{@name_shown} {value}", "{@name_shown}={value}"]
   if self is :marbles { long + ["-n {value}", "-n{value}"] } else { long }
-}
-
-fn refusal(message: Str) -> CommandResult {
-  CommandResult { exit_code: 2, stderr: "marbles: {message} (see --help)\n" }
 }
 
 fn whole(text: Str) -> big.Integer {
