@@ -1,4 +1,5 @@
-// These tests run the real main on a simulated machine.
+// These tests run the real main on a simulated machine. They're grouped by subject, in the order of
+// the report, and then come the help and the refusals. Whole reports are kept in src/reports/.
 import big
 import server/scenarios { CommandResult, run_command }
 import ./samples { SmallParts }
@@ -26,6 +27,8 @@ fn printed_seed(outcome: CommandResult) -> u64 {
   outcome.stdout.cut_text("--seed ").1?.trim().to_u64() else panic("the report gives the seed")
 }
 
+// ---- The design ----
+
 test "it prints the design" with scenarios {
   with_tool(() => {
     expect run_command("20:10 10").stdout.starts_with("""
@@ -42,6 +45,47 @@ test "it prints the design" with scenarios {
     expect run_command("5:3:1").stdout.contains("In all, 7/16 of them go back")
     expect run_command("1 ".repeat(64).trim()).stdout
       .starts_with("A marble run for 64 cups, with 21 ")
+  })
+}
+
+test "1:1 is laid out as 2:2, and nothing goes back" with scenarios {
+  with_tool(() => expect_report("1:1 -n 20 --seed 7", "halves.txt"))
+}
+
+test "3:2 takes 31 launches for 30 marbles" with scenarios {
+  with_tool(() => expect_report("3:2 -n 30 --seed 2", "three-to-two.txt"))
+}
+
+test "10:20:30 is laid out as 2:4:6, and listed as it was typed" with scenarios {
+  with_tool(() => expect_report("10:20:30 -n 100000 --seed 4", "common-factor.txt"))
+}
+
+test "a lone cup gets all four exits" with scenarios {
+  with_tool(() => expect_report("0:7 -n 5 --seed 3", "lone-cup.txt"))
+}
+
+test "six equal cups take four junctions, in many runs too" with scenarios {
+  with_tool(() => expect_report("1:1:1:1:1:1 -n 60 --runs 100 --seed 5", "six-equal-cups.txt"))
+}
+
+test "7:2:1 has no room to double" with scenarios {
+  with_tool(() => expect_report("7:2:1 -n 20 --seed 6", "no-room-to-double.txt"))
+}
+
+test "2:3 leaves its spare outlets unused, so that ten marbles are exact" with scenarios {
+  with_tool(() => {
+    text = run_command("2:3 -n 10").stdout
+    expect text.contains("In all, 11/16 of them go back")
+    expect text.contains("\nA       2      4       4       0 ")
+    expect text.contains("\nB       3      6       6       0 ")
+  })
+}
+
+// ---- The tables and the chart for one run ----
+
+test "it delivers 10,000 marbles by default" with scenarios {
+  with_tool(() => {
+    expect run_command("5:3:1").stdout.contains("After 10,000 marbles\n")
   })
 }
 
@@ -64,13 +108,8 @@ test "rotors are exact at a multiple of the sum, and coins aren't" with scenario
   })
 }
 
-test "2:3 leaves its spare outlets unused, so that ten marbles are exact" with scenarios {
-  with_tool(() => {
-    text = run_command("2:3 -n 10").stdout
-    expect text.contains("In all, 11/16 of them go back")
-    expect text.contains("\nA       2      4       4       0 ")
-    expect text.contains("\nB       3      6       6       0 ")
-  })
+test "the widest gap is labeled as the one at the end" with scenarios {
+  with_tool(() => expect_report("1:1 -n 4 --seed 1", "gap-at-the-end.txt"))
 }
 
 test "it charts both runs" with scenarios {
@@ -109,6 +148,105 @@ test "a common factor changes neither the strays nor the chart" with scenarios {
   })
 }
 
+test "one run gets the plain report" with scenarios {
+  with_tool(() => expect_report("5:3:1 -n 90 --runs 1 --seed 1", "one-run.txt"))
+}
+
+// ---- Many runs ----
+
+test "a thousand runs show what chance usually does" with scenarios {
+  with_tool(() => expect_report("5:3:1 -n 90 --runs 1000 --seed 1", "thousand-runs.txt"))
+}
+
+test "of eight runs, the median is the fourth" with scenarios {
+  with_tool(() => expect_report("1:1 -n 10 --runs 8 --seed 42", "eight-runs.txt"))
+}
+
+test "of two long runs, the median is the best" with scenarios {
+  with_tool(() => expect_report("1:4:6:4:1 -n 300000 --runs 2 --seed 7", "two-long-runs.txt"))
+}
+
+test "a coin run can stray less than the rotors, or as far" with scenarios {
+  with_tool(() => expect_report("20:0:30 -n 7 --runs 25 --seed 100", "less-or-as-far.txt"))
+}
+
+test "equal runs stay in order when the seed goes round to 0" with scenarios {
+  with_tool(
+    () => expect_report("1:2 -n 1 --runs 3 --seed 18446744073709551614", "seed-goes-round.txt")
+  )
+}
+
+test "nine-digit seeds fit beside the labels" with scenarios {
+  with_tool(
+    () => expect_report("2:2:3:3 -n 20 --runs 1000 --seed 987654321", "nine-digit-seeds.txt")
+  )
+}
+
+// ---- The advice to try more marbles ----
+
+test "when most coin runs beat the rotors, the report says to try more marbles" with scenarios {
+  with_tool(() => expect_report("2:2:3:3 -n 10 --runs 1000 --seed 1", "coins-win.txt"))
+}
+
+test "the coins win by beating the rotors more often than they lose, whatever ties" with scenarios {
+  with_tool(() => expect_report("5:1 -n 5 --runs 200 --seed 1", "coins-win-with-ties.txt"))
+}
+
+test "an even score isn't a win for the coins" with scenarios {
+  with_tool(() => expect_report("2:2:3:3 -n 10 --runs 5 --seed 25", "even-score.txt"))
+}
+
+// Reads the printed score, and checks all that's between it and the chart. Returns the sign of the
+// coins' lead, or none if there's no score.
+fn expect_advice_follows_score(arguments: Str) -> Int? {
+  advice = "Chance can beat taking turns for a while. Try more marbles."
+  outcome = run_command(arguments)
+  expect outcome.exit_code == 0
+  (_, some(from_score)) = outcome.stdout.cut_text("\nat their furthest") else {
+    expect not outcome.stdout.contains(advice)
+    return none
+  }
+
+  lines = from_score.cut_text("The furthest that any cup").0.lines()
+  counts = lines[0].words().map(cell => cell.replace(",", "").to_int() else panic("it's a count"))
+  lead = counts[0] - counts[2]
+  expect lines[2..].join("|") == if lead > 0 { "|{advice}|" } else { "" }
+  expect outcome.stdout.count(advice) == Int(lead > 0)
+  lead.sign()
+}
+
+// The coins only have a chance in a few short runs.
+test "the advice appears just when the printed score calls for it" (
+  parts: SmallParts,
+  marbles: u8,
+  runs: u8,
+  seed: u64,
+) with scenarios {
+  with_tool(() => {
+    asked = parts.map(part => "{part}").join(":")
+    _ = expect_advice_follows_score(
+      "{asked} -n {1 + marbles % 12} --runs {1 + runs % 6} --seed {seed}"
+    )
+  })
+}
+
+test "of a win, a draw and a loss for the coins, only the win gets the advice" with scenarios {
+  with_tool(() => {
+    var leads = Set<Int>()
+    for seed in 1..=12 {
+      expect expect_advice_follows_score("2:2:3:3 -n 10 --seed {seed}") is none
+      for runs in 2..=3 {
+        lead = expect_advice_follows_score("2:2:3:3 -n 10 --runs {runs} --seed {seed}")
+        leads.add(lead else panic("many runs have a score"))
+      }
+    }
+
+    expect leads == Set.of([-1, 0, 1])
+  })
+}
+
+// ---- The seed ----
+
 test "the seed that's printed repeats the run" with scenarios {
   with_tool(() => {
     first = run_command("5:3:1")
@@ -132,11 +270,25 @@ test "a fresh seed is below a million for one run, and below a billion for more"
   })
 }
 
-test "it delivers 10,000 marbles by default" with scenarios {
+// ---- The help ----
+
+test "the help shows each option" with scenarios {
   with_tool(() => {
-    expect run_command("5:3:1").stdout.contains("After 10,000 marbles\n")
+    expect run_command("--help").stdout == """
+      usage: marbles [options] [PROPORTION...]
+      Designs a marble run that fills cups in the given proportions, such as 5:3:1, and runs it
+      once with rotors and once or more with coin flips.
+        PROPORTION       a whole number for each cup, as in 5 3 1 or 5:3:1
+        -n, --marbles N  how many marbles to deliver (10000 by default)
+        --runs K         how many times to run the coins, each with the next seed (1 by default)
+        --seed N         repeat an earlier run's coin flips
+        -h, --help
+
+      """
   })
 }
+
+// ---- Refusals ----
 
 test "a bad command line is refused, with the reason" with scenarios {
   with_tool(() => {
@@ -163,6 +315,8 @@ test "a bad number of runs is refused" with scenarios {
     expect run_command("5:3:1 -n 142857143 --runs 7") == too_many  // This is one marble too many.
   })
 }
+
+// ---- An option's range ----
 
 test "a huge number is told its range" with scenarios {
   with_tool(() => {
@@ -243,142 +397,5 @@ test "a value that isn't a number outside the range keeps its message" with scen
     expect run_command("1:1 --seed +5") == refusal("--seed has to be an integer")
     expect run_command("1:1 --seed -0") == refusal("--seed is out of range")
     expect run_command("1:1 -n {huge} --cups") == refusal("unknown option --cups")
-  })
-}
-
-test "the help shows each option" with scenarios {
-  with_tool(() => {
-    expect run_command("--help").stdout == """
-      usage: marbles [options] [PROPORTION...]
-      Designs a marble run that fills cups in the given proportions, such as 5:3:1, and runs it
-      once with rotors and once or more with coin flips.
-        PROPORTION       a whole number for each cup, as in 5 3 1 or 5:3:1
-        -n, --marbles N  how many marbles to deliver (10000 by default)
-        --runs K         how many times to run the coins, each with the next seed (1 by default)
-        --seed N         repeat an earlier run's coin flips
-        -h, --help
-
-      """
-  })
-}
-
-test "a thousand runs show what chance usually does" with scenarios {
-  with_tool(() => expect_report("5:3:1 -n 90 --runs 1000 --seed 1", "thousand-runs.txt"))
-}
-
-test "of eight runs, the median is the fourth" with scenarios {
-  with_tool(() => expect_report("1:1 -n 10 --runs 8 --seed 42", "eight-runs.txt"))
-}
-
-test "a coin run can stray less than the rotors, or as far" with scenarios {
-  with_tool(() => expect_report("20:0:30 -n 7 --runs 25 --seed 100", "less-or-as-far.txt"))
-}
-
-test "equal runs stay in order when the seed goes round to 0" with scenarios {
-  with_tool(
-    () => expect_report("1:2 -n 1 --runs 3 --seed 18446744073709551614", "seed-goes-round.txt")
-  )
-}
-
-test "of two long runs, the median is the best" with scenarios {
-  with_tool(() => expect_report("1:4:6:4:1 -n 300000 --runs 2 --seed 7", "two-long-runs.txt"))
-}
-
-test "one run gets the plain report" with scenarios {
-  with_tool(() => expect_report("5:3:1 -n 90 --runs 1 --seed 1", "one-run.txt"))
-}
-
-test "1:1 is laid out as 2:2, and nothing goes back" with scenarios {
-  with_tool(() => expect_report("1:1 -n 20 --seed 7", "halves.txt"))
-}
-
-test "3:2 takes 31 launches for 30 marbles" with scenarios {
-  with_tool(() => expect_report("3:2 -n 30 --seed 2", "three-to-two.txt"))
-}
-
-test "a lone cup gets all four exits" with scenarios {
-  with_tool(() => expect_report("0:7 -n 5 --seed 3", "lone-cup.txt"))
-}
-
-test "10:20:30 is laid out as 2:4:6, and listed as it was typed" with scenarios {
-  with_tool(() => expect_report("10:20:30 -n 100000 --seed 4", "common-factor.txt"))
-}
-
-test "six equal cups take four junctions, in many runs too" with scenarios {
-  with_tool(() => expect_report("1:1:1:1:1:1 -n 60 --runs 100 --seed 5", "six-equal-cups.txt"))
-}
-
-test "7:2:1 has no room to double" with scenarios {
-  with_tool(() => expect_report("7:2:1 -n 20 --seed 6", "no-room-to-double.txt"))
-}
-
-test "the widest gap is labeled as the one at the end" with scenarios {
-  with_tool(() => expect_report("1:1 -n 4 --seed 1", "gap-at-the-end.txt"))
-}
-
-test "nine-digit seeds fit beside the labels" with scenarios {
-  with_tool(
-    () => expect_report("2:2:3:3 -n 20 --runs 1000 --seed 987654321", "nine-digit-seeds.txt")
-  )
-}
-
-test "when most coin runs beat the rotors, the report says to try more marbles" with scenarios {
-  with_tool(() => expect_report("2:2:3:3 -n 10 --runs 1000 --seed 1", "coins-win.txt"))
-}
-
-test "the coins win by beating the rotors more often than they lose, whatever ties" with scenarios {
-  with_tool(() => expect_report("5:1 -n 5 --runs 200 --seed 1", "coins-win-with-ties.txt"))
-}
-
-test "an even score isn't a win for the coins" with scenarios {
-  with_tool(() => expect_report("2:2:3:3 -n 10 --runs 5 --seed 25", "even-score.txt"))
-}
-
-// Reads the printed score, and checks all that's between it and the chart. Returns the sign of the
-// coins' lead, or none if there's no score.
-fn expect_advice_follows_score(arguments: Str) -> Int? {
-  advice = "Chance can beat taking turns for a while. Try more marbles."
-  outcome = run_command(arguments)
-  expect outcome.exit_code == 0
-  (_, some(from_score)) = outcome.stdout.cut_text("\nat their furthest") else {
-    expect not outcome.stdout.contains(advice)
-    return none
-  }
-
-  lines = from_score.cut_text("The furthest that any cup").0.lines()
-  counts = lines[0].words().map(cell => cell.replace(",", "").to_int() else panic("it's a count"))
-  lead = counts[0] - counts[2]
-  expect lines[2..].join("|") == if lead > 0 { "|{advice}|" } else { "" }
-  expect outcome.stdout.count(advice) == Int(lead > 0)
-  lead.sign()
-}
-
-// The coins only have a chance in a few short runs.
-test "the advice appears just when the printed score calls for it" (
-  parts: SmallParts,
-  marbles: u8,
-  runs: u8,
-  seed: u64,
-) with scenarios {
-  with_tool(() => {
-    asked = parts.map(part => "{part}").join(":")
-    _ = expect_advice_follows_score(
-      "{asked} -n {1 + marbles % 12} --runs {1 + runs % 6} --seed {seed}"
-    )
-  })
-}
-
-test "of a win, a draw and a loss for the coins, only the win gets the advice" with scenarios {
-  with_tool(() => {
-    var leads = Set<Int>()
-    for seed in 1..=12 {
-      expect expect_advice_follows_score("2:2:3:3 -n 10 --seed {seed}") is none
-      for runs in 2..=3 {
-        lead = expect_advice_follows_score("2:2:3:3 -n 10 --runs {runs} --seed {seed}")
-        leads.add(lead else panic("many runs have a score"))
-      }
-    }
-
-    expect leads == Set.of([-1, 0, 1])
   })
 }
