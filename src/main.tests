@@ -48,6 +48,15 @@ test "it prints the design" with scenarios {
   })
 }
 
+test "27 cups are counted in the heading, and the last is named AA" with scenarios {
+  with_tool(
+    () => expect_report(
+      "1:1:1:1:1:1:1:1:1:1:1:1:1:1:1:1:1:1:1:1:1:1:1:1:1:1:1 -n 54 --seed 3",
+      "twenty-seven-cups.txt",
+    )
+  )
+}
+
 test "1:1 is laid out as 2:2, and nothing goes back" with scenarios {
   with_tool(() => expect_report("1:1 -n 20 --seed 7", "halves.txt"))
 }
@@ -81,12 +90,20 @@ test "2:3 leaves its spare outlets unused, so that ten marbles are exact" with s
   })
 }
 
+test "2:3 sends 11/16 back, and takes 31 launches for ten marbles" with scenarios {
+  with_tool(() => expect_report("2 3 -n 10 --seed 1", "two-to-three.txt"))
+}
+
 // ---- The tables and the chart for one run ----
 
 test "it delivers 10,000 marbles by default" with scenarios {
   with_tool(() => {
     expect run_command("5:3:1").stdout.contains("After 10,000 marbles\n")
   })
+}
+
+test "an empty cup is listed, and spaces and colons can be mixed" with scenarios {
+  with_tool(() => expect_report("5:3 0:1 --seed 0", "empty-cup.txt"))
 }
 
 test "rotors are exact at a multiple of the sum, and coins aren't" with scenarios {
@@ -106,6 +123,10 @@ test "rotors are exact at a multiple of the sum, and coins aren't" with scenario
       widest gap in use of exits, at the end        1      97
       """)
   })
+}
+
+test "a near miss keeps its sign and its decimals" with scenarios {
+  with_tool(() => expect_report("1:999 -n 1 --seed 4", "near-miss.txt"))
 }
 
 test "the widest gap is labeled as the one at the end" with scenarios {
@@ -139,6 +160,10 @@ test "it charts both runs" with scenarios {
                 o rotors   x coins   * both        marbles delivered (log scales)
       """)
   })
+}
+
+test "the chart gives 1,500,000 marbles in full" with scenarios {
+  with_tool(() => expect_report("1000000:999999:1 -n 1500000 --seed 5", "deep-design.txt"))
 }
 
 test "a common factor changes neither the strays nor the chart" with scenarios {
@@ -294,6 +319,10 @@ test "a bad command line is refused, with the reason" with scenarios {
   with_tool(() => {
     expect run_command("") == refusal("give at least one proportion above 0, as in 5:3:1")
     expect run_command("5 -3") == refusal("\"-3\" isn't a whole number from 0 to 1,000,000")
+    expect run_command("5:1000001")
+      == refusal("\"1000001\" isn't a whole number from 0 to 1,000,000")
+    expect run_command("1:1 --seed=-1")
+      == refusal("--seed: has to be from 0 to 18446744073709551615")
     expect run_command("1:".repeat(1000) + "1") == refusal("a run can have at most 1,000 cups")
     expect run_command("1:2 -n 0") == refusal("--marbles: has to be from 1 to 1000000000")
     expect run_command("1:2 -n 1000000001") == refusal("--marbles: has to be from 1 to 1000000000")
