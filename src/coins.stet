@@ -7,7 +7,8 @@ import ./coins/survey { Pace }
 import ./coins/tally { Tally }
 import ./course { cups_add_up, hold }
 import ./design { Design }
-import ./outcome { Marbles, Outcome }
+import ./outcome { Outcome }
+import ./ranges { Marbles }
 import ./stray { are_exact, readings_are_exact, readings_stay_true, show, span }
 
 // The outcome has just these marbles in its cups, and its chart misses no moment at which they

@@ -1,5 +1,5 @@
 import ./design { Design, Route }
-import ./outcome { Marbles }
+import ./ranges { Marbles }
 import ./rotors
 import ./samples { Parts }
 

@@ -6,12 +6,11 @@ import io
 import system
 import ./coins
 import ./design { Design }
-import ./outcome { Marbles, max_marbles }
 import ./proportions { Proportions }
-import ./ranges
+import ./ranges { Marbles, RunCount, max_marbles }
 import ./report
 import ./rotors
-import ./series { RunCount }
+import ./series
 
 // Nothing else is left to chance, so the seed is all that it takes to repeat a report.
 claim never uses Random except [fresh_seed]
@@ -43,7 +42,9 @@ fn main() -> u8 {
   0
 }
 
-// If a whole number was refused for being outside its option's range, this gives the range.
+// If a whole number was refused for being outside its option's range, this gives the range. It has
+// to be done afterward, since `cli.read` never tries a type's `where` on a number that's too large
+// for an Int, and its own message for that has no range.
 fn with_range(refusal: cli.Error) -> cli.Error {
   at = refusal.position else return refusal
   message = ranges.complaint("{refusal.name}", Env.args()[at]) else return refusal

@@ -2,11 +2,6 @@
 import ./proportions { Proportions }
 import ./stray { Reading }
 
-pub const max_marbles = 1_000_000_000
-
-// How many marbles to deliver to the cups.
-pub type Marbles = Int where 1 <= it <= max_marbles, "has to be from 1 to 1000000000"
-
 pub data Outcome {
   cups: List<Int>,          // How many marbles each cup holds.
   exit_uses: List<Int>,     // How often each of the design's exits was taken.

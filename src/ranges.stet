@@ -1,23 +1,41 @@
-// Words the refusal of a number that's outside its option's range. The message on a type's `where`
-// isn't enough, since that's never tried on a number that's too large for the type.
-import ./outcome { max_marbles }
-import ./series { max_runs }
+// The limits on the options that take a number, and what to say of a number that's outside them.
+
+const min_marbles = 1
+const min_runs = 1
+const max_runs = 10_000
+
+// It also limits the runs times the marbles. That rule's message, on Options in src/main.stet,
+// spells it as "a billion", since a `where`'s message can't name a constant.
+pub const max_marbles = 1_000_000_000
+
+// How many marbles to deliver to the cups, and how many times to run the coins.
+//
+// A user sees `complaint`'s words in place of these types' messages. But they have to have one, or
+// --help would add their ranges to its text.
+pub type Marbles = Int where min_marbles <= it <= max_marbles, "is outside its range"
+pub type RunCount = Int where min_runs <= it <= max_runs, "is outside its range"
 
 data Range { lowest: u64, highest: u64 }
 
-table range_of(option: Str) -> Range? {
-  "--marbles" => Range { lowest: 1, highest: max_marbles }
-  "--runs"    => Range { lowest: 1, highest: max_runs }
-  "--seed"    => Range { lowest: 0, highest: u64.max_value() }
-  else        => none
+// These are named as they are on Options in src/main.stet.
+table NumberOption | short_name: Str? | range: Range {
+  marbles          | "-n"             | Range { lowest: min_marbles, highest: max_marbles }
+  runs             | none             | Range { lowest: min_runs, highest: max_runs }
+  seed             | none             | Range { lowest: 0, highest: u64.max_value() }
 }
 
-// `option` is the long name. `argument` is its value, which may be joined to either of its names.
-pub fn complaint(option: Str, argument: Str) -> Text? {
-  range = try range_of(option)
-  value = argument.strip_prefix("{option}=") else argument.trim_prefix("-n")
-  if not range.excludes(value) { return none }
-  "{option}: has to be from {range.lowest} to {range.highest}"
+// Gives the option's range, if the argument has a whole number that's outside it.
+pub fn complaint(long_name: Str, argument: Str) -> Text? {
+  option = try NumberOption.from_name(try long_name.strip_prefix("--"))
+  range = option.range
+  if not range.excludes(option.value_in(argument)) { return none }
+  "{long_name}: has to be from {range.lowest} to {range.highest}"
+}
+
+// A value may stand alone, or be joined to one of its option's names, as in --marbles=5 and -n5.
+fn NumberOption.value_in(self, argument: Str) -> Str {
+  if argument.strip_prefix("--{@name}=") is some(value) { return value }
+  if @short_name is some(short_name) { argument.trim_prefix(short_name) } else { argument }
 }
 
 // Says whether the text is a whole number, of any length and sign, that's outside the range.

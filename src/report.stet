@@ -3,8 +3,9 @@ import unicode
 import ./chart
 import ./design { Design }
 import ./drawing
-import ./outcome { Marbles, Outcome, Summary }
+import ./outcome { Outcome, Summary }
 import ./proportions { Proportions, Total }
+import ./ranges { Marbles }
 import ./ranking { Ranking, Score, Spread, rank, score }
 import ./series { Series }
 

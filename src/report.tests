@@ -82,7 +82,7 @@ fn cells_after(text: Str, label: Str) -> List<Text> {
 fn expect_same_as_by_hand(asked: Proportions, marbles: Marbles, seed: u64, count: Int) {
   design = Design(asked)
   by_rotors = rotors.run(design, marbles)
-  together = series.run(design, marbles, seed, series.RunCount(count))
+  together = series.run(design, marbles, seed, ranges.RunCount(count))
   text = compare_series(asked, design, marbles, by_rotors, together)
   alone = List.filled_by(count, at => coins.run(design, marbles, seed +% u64(at)))
   for cup, part in asked.parts {

@@ -6,8 +6,9 @@ import ./course {
 }
 import ./design { Design, Exit, cup_place, place, share_into }
 import ./exactness { deals, sent_to }
-import ./outcome { Marbles, Outcome }
+import ./outcome { Outcome }
 import ./proportions { Part, Proportions }
+import ./ranges { Marbles }
 import ./stray { History, Meter, are_exact, readings_are_exact, span }
 
 // A two-bit counter, which points at the exit that the junction's next marble will take.

@@ -2,13 +2,10 @@
 import parallel
 import ./coins
 import ./design { Design }
-import ./outcome { Marbles, Outcome, Summary }
+import ./outcome { Outcome, Summary }
+import ./ranges { Marbles, RunCount }
 import ./ranking { Spread }
 import ./stray { Reading, reading_count }
-
-pub const max_runs = 10_000
-
-pub type RunCount = Int where 1 <= it <= max_runs, "has to be from 1 to 10000"
 
 // A run has a count for every cup, so only this many runs' counts are held at once.
 const runs_per_batch = 32

@@ -5,7 +5,7 @@
 // chunk whose ceiling is above the furthest known stray is a suspect. Most are cleared by a later
 // chunk that ends further out before the next reading, and the rest are examined.
 import ../design { Design }
-import ../outcome { Marbles }
+import ../ranges { Marbles }
 import ../stray { Reading, are_true, blank_readings, readings_stay_true, show, show_all }
 import ./chunk { Chunk, ChunkOrder, max_chunk_order }
 import ./flips { Flips, lane_count, lane_order }
