@@ -70,18 +70,15 @@ fn demonstrate(asked: Proportions, marbles: Marbles, runs: RunCount, seed: u64) 
   design = Design(asked)
   print(report.describe_design(asked, design))
   by_rotors = rotors.run(design, marbles)
-  if runs == 1 {
+  results = if runs == 1 {
     by_coins = coins.run(design, marbles, seed)
-    print("\n" + report.compare_cups(asked, design, marbles, by_rotors, by_coins))
-    print("\n" + report.chart_strays(design, by_rotors, by_coins) + "\n")
+    report.describe_single(asked, design, marbles, by_rotors, by_coins, seed)
   } else {
     by_coins = series.run(design, marbles, seed, runs)
-    print("\n" + report.compare_series(asked, design, marbles, by_rotors, by_coins))
-    print("\n" + report.chart_series(design, by_rotors, by_coins) + "\n")
-    print("To see one run alone, give its seed and leave out --runs\n")
+    report.describe_series(asked, design, marbles, by_rotors, by_coins, seed)
   }
 
-  print("To flip the same coins again, add --seed {seed}\n")
+  print(results)
 }
 
 fn print(text: Str) { io.with_stdout(add => add(text)) }

@@ -25,22 +25,54 @@ pub fn describe_design(asked: Proportions, design: Design) -> Text {
     """
 }
 
+// All that follows the design, when the coins are run once.
+pub fn describe_single(
+  asked: Proportions,
+  design: Design,
+  marbles: Marbles,
+  rotors: Outcome,
+  coins: Outcome,
+  seed: u64,
+) -> Text {
+  """
+
+    {compare_single(asked, design, marbles, rotors, coins)}
+    {chart_single(design, rotors, coins)}
+    {how_to_repeat(seed)}
+    """
+}
+
+// All that follows the design, when the coins are run many times.
+pub fn describe_series(
+  asked: Proportions,
+  design: Design,
+  marbles: Marbles,
+  rotors: Outcome,
+  coins: Series,
+  seed: u64,
+) -> Text {
+  """
+
+    {compare_series(asked, design, marbles, rotors, coins)}
+    {chart_series(design, rotors, coins)}
+    To see one run alone, give its seed and leave out --runs
+    {how_to_repeat(seed)}
+    """
+}
+
+fn how_to_repeat(seed: u64) -> Text { "To flip the same coins again, add --seed {seed}\n" }
+
 // Lists what each cup should hold beside what it got, and then sums up the two runs.
-pub fn compare_cups(
+fn compare_single(
   asked: Proportions,
   design: Design,
   marbles: Marbles,
   rotors: Outcome,
   coins: Outcome,
 ) -> Text {
-  var rows: List<List<Text>> = [["cup", "part", "ideal", "rotors", "off by", "coins", "off by"]]
-  for cup in 0..asked.parts.size {
-    rows.push(
-      goal_cells(asked, marbles, cup)
-        + count_cells(asked, marbles, cup, rotors)
-        + count_cells(asked, marbles, cup, coins)
-    )
-  }
+  cups = cup_rows(asked, marbles, rotors, ["coins", "off by"], cup => {
+    count_cells(asked, marbles, cup, coins)
+  })
 
   var summary: List<List<Text>> = [["", "rotors", "coins"]]
   summary += summary_rows(design, [rotors.summary(), coins.summary()])
@@ -48,42 +80,38 @@ pub fn compare_cups(
   """
     After {marbles.with_noun("marble")}
 
-    {labeled_rows(rows)}
+    {labeled_rows(cups)}
     {labeled_rows(summary)}
     """
 }
 
 // Does the same for many runs with coins, and scores them against the rotors.
-pub fn compare_series(
+fn compare_series(
   asked: Proportions,
   design: Design,
   marbles: Marbles,
   rotors: Outcome,
   coins: Series,
 ) -> Text {
+  at_furthest = score(coins.runs.map(run => run.summary.furthest_stray), rotors.furthest_stray())
+  at_last = score(coins.runs.map(run => run.last_stray), rotors.last_stray(design.proportions))
+
   """
     After {marbles.with_noun("marble")}, with the coins run {coins.runs.size.with_noun("time")}
 
     {cup_ranges(asked, marbles, rotors, coins)}
     {three_runs(design, rotors, coins)}
-    {scores(design, rotors, coins)}
+    {scores(at_furthest, at_last)}{advice(at_furthest)}
     """
 }
 
 fn cup_ranges(asked: Proportions, marbles: Marbles, rotors: Outcome, coins: Series) -> Text {
-  var rows: List<List<Text>> = [
-    ["", "", "", "", "", "coins", "coins", "coins"],
-    ["cup", "part", "ideal", "rotors", "off by", "lowest", "average", "highest"],
-  ]
-
-  for cup, counts in coins.cups {
+  var rows: List<List<Text>> = [["", "", "", "", "", "coins", "coins", "coins"]]
+  rows += cup_rows(asked, marbles, rotors, ["lowest", "average", "highest"], cup => {
+    counts = coins.cups[cup]
     average = fraction(counts.sum, Total(coins.runs.size))
-    rows.push(
-      goal_cells(asked, marbles, cup)
-        + count_cells(asked, marbles, cup, rotors)
-        + [counts.lowest.with_commas(), average, counts.highest.with_commas()]
-    )
-  }
+    [counts.lowest.with_commas(), average, counts.highest.with_commas()]
+  })
 
   labeled_rows(rows)
 }
@@ -101,27 +129,43 @@ fn three_runs(design: Design, rotors: Outcome, coins: Series) -> Text {
   labeled_rows(rows)
 }
 
-fn scores(design: Design, rotors: Outcome, coins: Series) -> Text {
-  at_furthest = score(coins.runs.map(run => run.summary.furthest_stray), rotors.furthest_stray())
-  at_last = score(coins.runs.map(run => run.last_stray), rotors.last_stray(design.proportions))
-  counts = labeled_rows([
+fn scores(at_furthest: Score, at_last: Score) -> Text {
+  labeled_rows([
     ["coin runs that strayed", "less than the rotors", "as far", "further"],
     score_row("at their furthest", at_furthest),
     score_row("at the last marble", at_last),
   ])
-
-  if at_furthest.less <= at_furthest.further { return counts }
-  counts + "\nChance can beat taking turns for a while. Try more marbles.\n"
 }
 
 fn score_row(label: Str, runs: Score) -> List<Text> {
   [label, runs.less.with_commas(), runs.as_far.with_commas(), runs.further.with_commas()]
 }
 
-// Returns a cup's name, its part and its ideal.
-fn goal_cells(asked: Proportions, marbles: Marbles, cup: Size) -> List<Text> {
-  part = asked.parts[cup]
-  [drawing.cup_name(cup), part.with_commas(), fraction(marbles * part, asked.total)]
+// There's only advice if the coins have won.
+fn advice(at_furthest: Score) -> Str {
+  if at_furthest.less <= at_furthest.further { return "" }
+  "\nChance can beat taking turns for a while. Try more marbles.\n"
+}
+
+// Returns the headings and a row for each cup. The caller gives the last columns, for the coins.
+fn cup_rows(
+  asked: Proportions,
+  marbles: Marbles,
+  rotors: Outcome,
+  coin_headings: List<Text>,
+  coin_cells: fn(Size) -> List<Text>,
+) -> List<List<Text>> {
+  var rows: List<List<Text>> = [["cup", "part", "ideal", "rotors", "off by"] + coin_headings]
+  for cup, part in asked.parts {
+    ideal = fraction(marbles * part, asked.total)
+    rows.push(
+      [drawing.cup_name(cup), part.with_commas(), ideal]
+        + count_cells(asked, marbles, cup, rotors)
+        + coin_cells(cup)
+    )
+  }
+
+  rows
 }
 
 // Returns what a cup holds, and how far that's off.
@@ -142,11 +186,11 @@ fn summary_rows(design: Design, runs: [Summary]) -> List<List<Text>> {
   ]
 }
 
-pub fn chart_strays(design: Design, rotors: Outcome, coins: Outcome) -> Text {
+fn chart_single(design: Design, rotors: Outcome, coins: Outcome) -> Text {
   titled_chart(design, rotors, chart.single_run(coins.readings))
 }
 
-pub fn chart_series(design: Design, rotors: Outcome, coins: Series) -> Text {
+fn chart_series(design: Design, rotors: Outcome, coins: Series) -> Text {
   titled_chart(design, rotors, coins.spreads()) + "          {chart.range_legend}\n"
 }
 

@@ -57,7 +57,7 @@ test "each cup's row has its ideal, its marbles and how far they're off" (
   marbles = Marbles(1 + 7 * Int(extra))
   by_rotors = rotors.run(design, marbles)
   by_coins = coins.run(design, marbles, seed)
-  text = compare_cups(asked, design, marbles, by_rotors, by_coins)
+  text = compare_single(asked, design, marbles, by_rotors, by_coins)
   lines = text.lines()
   total = parts.sum()
   for cup, part in parts {
@@ -152,7 +152,7 @@ test "with one cup, every run ties" { expect_same_as_by_hand(Proportions([7]), 5
 fn summary_after(asked: Proportions, marbles: Marbles, seed: u64) -> List<(Text, List<F64>)> {
   design = Design(asked)
   by_coins = coins.run(design, marbles, seed)
-  text = compare_cups(asked, design, marbles, rotors.run(design, marbles), by_coins)
+  text = compare_single(asked, design, marbles, rotors.run(design, marbles), by_coins)
   table_text = text.split_text("\n\n").last() else panic("the summary comes last")
   table_text.lines()[1..].map(row => {
     label = row.cut_text("  ").0
