@@ -46,8 +46,13 @@ table mark(has_rotors: Bool, has_coins: Bool, is_in_range: Bool) -> Str {
   false | false | false => " "
 }
 
-pub const legend = "o rotors   x coins   * both"
-pub const range_legend = "The x is the coin runs' median, and the dots are their range."
+pub const legend = under_marks("o rotors   x coins   * both        marbles delivered (log scales)")
+
+pub const range_legend =
+  under_marks("The x is the coin runs' median, and the dots are their range.")
+
+// Makes a line that starts below the first column of marks, past the labels, a space and the axis.
+fn under_marks(text: Str) -> Text { " ".repeat(label_width + 2) + text + "\n" }
 
 fn Scale.new(highest: F64) -> Scale {
   var decades = 1
@@ -93,8 +98,8 @@ fn marble_axis(delivered: [Int]) -> Text {
   }
 
   ticks[last] = "┬"
-  margin = " ".repeat(label_width)
-  "{margin} └{ticks.join("")}\n{margin}  {labels.pad_end(last_label_at)}{last_label}\n"
+  axis = " ".repeat(label_width) + " └{ticks.join("")}\n"
+  axis + under_marks(labels.pad_end(last_label_at) + last_label)
 }
 
 // Shortens a number only if that loses nothing.

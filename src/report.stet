@@ -191,7 +191,7 @@ fn chart_single(design: Design, rotors: Outcome, coins: Outcome) -> Text {
 }
 
 fn chart_series(design: Design, rotors: Outcome, coins: Series) -> Text {
-  titled_chart(design, rotors, coins.spreads()) + "          {chart.range_legend}\n"
+  titled_chart(design, rotors, coins.spreads()) + chart.range_legend
 }
 
 fn titled_chart(design: Design, rotors: Outcome, coins: [Spread]) -> Text {
@@ -199,8 +199,7 @@ fn titled_chart(design: Design, rotors: Outcome, coins: [Spread]) -> Text {
     The furthest that any cup had strayed from its ideal, in marbles
 
     {chart.plot(rotors.readings, coins, design.proportions.total)}
-              {chart.legend}        marbles delivered (log scales)
-
+    {chart.legend}
     """
 }
 
