@@ -13,7 +13,7 @@ pub fn single_run(readings: [Reading]) -> List<Spread> {
   readings.map(reading => Spread.of([reading.furthest]))
 }
 
-// `total` is the proportions' sum, which the readings are scaled by.
+// `total` is the proportions' sum. Dividing a stray by it gives marbles.
 pub fn plot(rotors: [Reading], coins: [Spread], total: Int) -> Text {
   require rotors.size == coins.size, rotors.size > 0
 

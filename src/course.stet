@@ -10,7 +10,8 @@ pub spec fn hold(cups: [Int], landings: [Int]) -> Bool {
   every cup in 0..cups.size { cups[cup] == landings.count_of(cup) }
 }
 
-// What a cup holds less its ideal share, times the proportions' total.
+// The claims' own version of `Proportions.surplus`. They stay apart, so that one slip can't change
+// both.
 pub spec fn surplus_of(landings: [Int], cup: Int, proportions: Proportions) -> Int {
   require 0 <= cup < proportions.parts.size
 

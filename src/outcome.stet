@@ -18,16 +18,16 @@ pub fn Outcome.summary(self) -> Summary {
 // Every launch goes through the top junction once.
 pub fn Outcome.launches(self) -> Int { @exit_uses[..4].sum() }
 
-// This is in marbles times the proportions' total, as a Reading is.
 pub fn Outcome.furthest_stray(self) -> Int { @readings[@readings.size - 1].furthest }
 
+// This is for the claims, which mustn't share `Proportions.surplus` with the code that they check.
 pub spec fn Outcome.off_by(self, cup: Int, proportions: Proportions) -> Int {
   require 0 <= cup < @cups.size, @cups.size == proportions.parts.size
 
   (@cups[cup] * proportions.total - @cups.sum() * proportions.parts[cup]).abs()
 }
 
-// Returns how far the furthest cup is from its ideal at the last marble, in the same unit.
+// Returns how far the furthest cup is from its ideal at the last marble.
 pub fn Outcome.last_stray(self, proportions: Proportions) -> Int {
   require @cups.size == proportions.parts.size
   claim every cup in 0..proportions.parts.size { @off_by(cup, proportions) <= result }
@@ -39,7 +39,7 @@ pub fn Outcome.last_stray(self, proportions: Proportions) -> Int {
     invariant (cup == 0 and most == 0)
       or any other in 0..cup { @off_by(other, proportions) == most }
 
-    most = max(most, (@cups[cup] * proportions.total - delivered * part).abs())
+    most = max(most, proportions.surplus(part, @cups[cup], delivered).abs())
   }
 
   most

@@ -45,6 +45,15 @@ pub fn Proportions.parse(words: [Text]) -> Proportions {
 
 fn parse_part(text: Str) -> Part? { Part.of(try text.parse_digits(10)) }
 
+// Returns how far a cup with this part is above its ideal share of the marbles delivered. It's
+// negative if the cup is below it.
+//
+// The unit is marbles times the total, which keeps it a whole number: with 5:3:1, a surplus of 9 is
+// one marble. A stray is the size of a surplus, so it has this unit too, until it's printed.
+pub inline fn Proportions.surplus(self, part: Part, held: Int, delivered: Int) -> Int {
+  held * @total - delivered * part
+}
+
 // Divides out the parts' common factor, so that 50:30:10 becomes 5:3:1.
 pub fn Proportions.in_lowest_terms(self) -> Proportions {
   claim @is_multiple_of(result)

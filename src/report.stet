@@ -171,7 +171,7 @@ fn cup_rows(
 // Returns what a cup holds, and how far that's off.
 fn count_cells(asked: Proportions, marbles: Marbles, cup: Size, outcome: Outcome) -> List<Text> {
   held = outcome.cups[cup]
-  surplus = held * asked.total - marbles * asked.parts[cup]
+  surplus = asked.surplus(asked.parts[cup], held, marbles)
   [held.with_commas(), signed_fraction(surplus, asked.total)]
 }
 

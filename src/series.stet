@@ -10,7 +10,7 @@ import ./stray { Reading, reading_count }
 // A run has a count for every cup, so only this many runs' counts are held at once.
 const runs_per_batch = 32
 
-// The strays are in marbles times the proportions' total, as a Reading's is, so they're exact.
+// What's kept of one run.
 pub data Run {
   seed: u64,
   summary: Summary,

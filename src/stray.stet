@@ -10,8 +10,7 @@ import ./proportions { Proportions }
 
 pub const reading_count = 61
 
-// `furthest` is the worst stray up to this point, in marbles times the proportions' total, which
-// makes it a whole number.
+// `furthest` is the worst stray up to this point, in the unit of `Proportions.surplus`.
 pub data Reading { delivered: Int, furthest: Int }
 
 // Each reading has the furthest that any cup had strayed after any marble up to then.
@@ -189,8 +188,8 @@ pub inline fn Meter.record(edit self, cup: Int, cups: [Int]) {
   @delivered += 1
   @history = proof_only(History { ..@history, landings: @history.landings + [cup] })
   part = @proportions.parts[cup]
-  surplus = cups[cup] * @proportions.total - @delivered * part
-  shortfall_before = @proportions.total - part - surplus
+  surplus = @proportions.surplus(part, cups[cup], @delivered)
+  shortfall_before = @proportions.surplus(part, 1, 1) - surplus  // This undoes the one marble.
   @furthest = max(@furthest, max(surplus, shortfall_before))
   proof one_cup_is_enough(old self, self, cup)
   if @delivered == @next_reading_at { @take_readings(cups) }
@@ -221,16 +220,15 @@ fn Meter.take_readings(edit self, cups: [Int]) {
   claim are_updated(@history.known, @readings, @history.landings, @proportions)
 
   // A cup that's still waiting for its next marble may be further behind than any has been.
+  var lowest = 0
   for cup, part in @proportions.parts {
-    invariant old @furthest
-      <= @furthest
-      <= max(old @furthest, stray_of(@history.landings, @proportions))
-    invariant every other in 0..cup {
-      -surplus_of(@history.landings, other, @proportions) <= @furthest
-    }
+    invariant -stray_of(@history.landings, @proportions) <= lowest <= 0
+    invariant every other in 0..cup { lowest <= surplus_of(@history.landings, other, @proportions) }
 
-    @furthest = max(@furthest, @delivered * part - cups[cup] * @proportions.total)
+    lowest = min(lowest, @proportions.surplus(part, cups[cup], @delivered))
   }
+
+  @furthest = max(@furthest, -lowest)
 
   prove every time in @history.start..=@delivered {
     stray_of(@history.landings[..time], @proportions) <= max(@furthest, @stray_at_start())

@@ -1,8 +1,7 @@
 // Bounds how far the cups stray in a stretch of launches, without knowing what they held before.
 //
-// A cup's surplus is what it holds less its ideal share, times the proportions' total. The gauge
-// only sees the cups now and then. In between, a surplus went highest if the cup's own marbles all
-// came first, and lowest if they all came last.
+// The gauge only sees the cups now and then. In between, a cup's surplus went highest if its own
+// marbles all came first, and lowest if they all came last.
 part proofs/gauge
 
 import cpu/simd512
@@ -130,7 +129,6 @@ pub simd fn Gauge.check(
   for k in 0..lane_count { delivered[k] = u32(sum[k]) }
   prove every k in 0..lane_count { delivered[k] == lanes[k].size }
   delivered_before = replace(edit @delivered, delivered)
-  total = @proportions.total
   for cup, part in @proportions.parts {
     invariant every later in cup..by_cup.size {
       @highs[later] == (old @highs)[later] and @lows[later] == (old @lows)[later]
@@ -155,8 +153,9 @@ pub simd fn Gauge.check(
         stays_between(low[done], high[done], lanes[done], cup, @proportions)
       }
 
-      highest = surplus(landed[k], Int(delivered_before[k]) - before[k], part, total)
-      lowest = surplus(before[k], Int(delivered[k]) - landed[k], part, total)
+      own = Int(landed[k]) - before[k]  // These landed in the cup since the check before.
+      highest = @proportions.surplus(part, landed[k], delivered_before[k] + own)
+      lowest = @proportions.surplus(part, before[k], delivered[k] - own)
       proof order_is_at_worst_this(
         @lanes[k],
         lanes[k],
@@ -188,10 +187,6 @@ inline fn sum_of(counts: [Counts], buckets: [u16]) -> Sums {
   }
 
   sums
-}
-
-inline fn surplus(own: Int, others: Int, part: Int, total: Int) -> Int {
-  own * (total - part) - others * part
 }
 
 pub spec fn joined(lanes: [List<Int>], first: Int, end: Int) -> [Int] {
@@ -227,7 +222,6 @@ inline fn Gauge.swing(self, cup: Int, first_lane: Int, end_lane: Int) -> Swing {
     @proportions,
   )
 
-  total = @proportions.total
   part = @proportions.parts[cup]
   landed = @landed[cup]
   highs = @highs[cup]
@@ -252,7 +246,7 @@ inline fn Gauge.swing(self, cup: Int, first_lane: Int, end_lane: Int) -> Swing {
     swing.high = max(swing.high, start + highs[k])
     swing.low = min(swing.low, start + lows[k])
     swing.landed += landed[k]
-    start += Int(landed[k]) * total - Int(@delivered[k]) * part
+    start += @proportions.surplus(part, landed[k], @delivered[k])
   }
 
   swing
@@ -289,7 +283,7 @@ pub fn Position.ceiling_in(
 
   var ceiling = 0
   for cup, swing in stretch.swings {
-    start = @cups[cup] * proportions.total - @delivered * proportions.parts[cup]
+    start = proportions.surplus(proportions.parts[cup], @cups[cup], @delivered)
     ceiling = max(ceiling, max(start + swing.high, -(start + swing.low)))
   }
 
@@ -317,7 +311,8 @@ pub fn Position.advance(
 
     @cups[cup] += swing.landed
     prove @cups[cup] == run.count_of(cup)
-    stray = max(stray, (@cups[cup] * proportions.total - @delivered * proportions.parts[cup]).abs())
+    surplus = proportions.surplus(proportions.parts[cup], @cups[cup], @delivered)
+    stray = max(stray, surplus.abs())
   }
 
   stray
