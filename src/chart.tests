@@ -56,12 +56,12 @@ test "each mark is in the row that's nearest to its own run's stray" (
   by_coins: [u32; 6],
   total: u8,
 ) {
-  scale = 1 + Int(total)
+  sum = 1 + Int(total)
   strays = by_coins.map(stray => Int(stray)).sorted()
   times = [1, 10, 100, 1000, 10_000, 100_000]
   rotor_readings = times.map(delivered => Reading { delivered, furthest: by_rotors })
   coin_readings = List.filled_by(6, at => Reading { delivered: times[at], furthest: strays[at] })
-  lines = plot(rotor_readings, single_run(coin_readings), scale).lines().map(line => "{line}")
+  lines = plot(rotor_readings, single_run(coin_readings), sum).lines().map(line => "{line}")
   bottom = lines.size - 3
   label = lines[0].cut_text("┤").0.trim().replace(",", "").replace("M", "e6").replace("B", "e9")
   top = label.to_float() else panic("the top row has a label")
@@ -74,7 +74,7 @@ test "each mark is in the row that's nearest to its own run's stray" (
       })
 
       height = F64(bottom - (row else panic("each reading has a mark")))
-      stray = max(F64(reading.furthest) / F64(scale), 0.1)
+      stray = max(F64(reading.furthest) / F64(sum), 0.1)
       expect (height - (stray.log10() + 1.0) * rows_per_decade).abs() <= 0.5001
     }
   }

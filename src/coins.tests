@@ -102,7 +102,8 @@ test "every way that the coins can fall, taken once, gives each cup its part" (p
   outlets = Outlets(design)
   var cups = List.filled(design.cup_count() + 1, 0)
   for flips in 0..design.round { cups[outlets.cup_of(outlets.find(u64(flips)))] += 1 }
-  expect cups[..design.cup_count()] == design.proportions.parts.map(part => design.scale * part)
+  expect cups[..design.cup_count()]
+    == design.proportions.parts.map(part => design.multiplier * part)
 }
 
 test "the largest sum needs no more flips than a launch has" {

@@ -3,12 +3,13 @@
 // A round is a number of launches from the top: the least power of four that's enough for the
 // proportions' sum. Each exit of the top junction takes a quarter of a round, each exit one level
 // down takes a sixteenth, and so on. A cup is given outlets whose shares add up to its part times
-// the design's scale, and the rest of the round goes back to the top. A cup's outlets come out as
-// the digits of that amount in base four, which is Knuth and Yao's tree for rolling a loaded die.
+// the design's multiplier, and the rest of the round goes back to the top. A cup's outlets come out
+// as the digits of that amount in base four, which is Knuth and Yao's tree for rolling a loaded
+// die.
 //
-// The scale is the largest that fits the round, so 3:2 is laid out as 9:6. But that's only sure to
-// be exact after 15 marbles, and it has to be after 5 and 10 too. 3:2 is, while 2:3 as 6:9 holds
-// 5 and 5 after ten. Proportions like that keep a scale of 1.
+// The multiplier is the largest that fits the round, so 3:2 is laid out as 9:6. But that's only
+// sure to be exact after 15 marbles, and it has to be after 5 and 10 too. 3:2 is, while 2:3 as 6:9
+// holds 5 and 5 after ten. Proportions like that keep a multiplier of 1.
 import ./exactness { ever_deals, is_exact_within_round }
 import ./proportions { Proportions, Total }
 
@@ -20,27 +21,27 @@ pub data Exit { route: Route, share: Int }
 
 pub type Design {
   pub readonly proportions: Proportions,  // These are in lowest terms.
-  pub readonly scale: Int,                // A round delivers the proportions this many times.
+  pub readonly multiplier: Int,           // A round delivers the proportions this many times.
   pub readonly round: Int,
   pub readonly exits: List<Exit>,  // Junction j has the four from 4 * j. Junction 0 is at the top.
 }
   claim is_wired(@exits, @proportions.parts.size) and 4 * @exits[0].share == @round
 
-  // The outlets that lead to a cup add up to its scaled part.
-  claim @scale >= 1
+  // The outlets that lead to a cup add up to its multiplied part.
+  claim @multiplier >= 1
   claim every cup in 0..@proportions.parts.size {
-    share_into(@exits, cup_place(cup)) == @scale * @proportions.parts[cup]
+    share_into(@exits, cup_place(cup)) == @multiplier * @proportions.parts[cup]
   }
 
   // The rest lead back to the top, and no smaller round would be enough for the total.
-  claim share_into(@exits, place(:top)) == @round - @scale * @proportions.total
+  claim share_into(@exits, place(:top)) == @round - @multiplier * @proportions.total
   claim is_power_of_four(@round) and (@round == 4 or @round / 4 < @proportions.total)
 
   claim splits_evenly(@exits)
   claim forms_a_tree(@exits)
 
   // Rotors hold the proportions at each multiple of the total within a round.
-  claim every multiple in 1..@scale { ever_deals(@exits, multiple, @proportions) }
+  claim every multiple in 1..@multiplier { ever_deals(@exits, multiple, @proportions) }
 
 // Proofs give one number to each place that an exit can lead to. A junction has its own number, so
 // the top is 0, and the cups are negative.
@@ -117,31 +118,34 @@ spec fn is_power_of_four(n: Int) -> Bool {
 pub fn Design.new(asked: Proportions) -> Design {
   claim asked.is_multiple_of(result.proportions)
 
-  // If it's scaled at all, there's no room to scale it further.
-  claim result.scale == 1 or share_into(result.exits, place(:top)) < result.proportions.total
+  // If it's multiplied at all, there's no room to multiply it further.
+  claim result.multiplier == 1 or share_into(result.exits, place(:top)) < result.proportions.total
 
   proportions = asked.in_lowest_terms()
   round = round_for(proportions.total)
-  scale = round / proportions.total
-  exits = lay_out(proportions, scale, round)
-  if is_exact_within_round(exits, proportions, scale) {
-    Design { proportions, scale, round, exits }
+  multiplier = round / proportions.total
+  exits = lay_out(proportions, multiplier, round)
+  if is_exact_within_round(exits, proportions, multiplier) {
+    Design { proportions, multiplier, round, exits }
   } else {
-    Design { proportions, scale: 1, round, exits: lay_out(proportions, 1, round) }
+    Design { proportions, multiplier: 1, round, exits: lay_out(proportions, 1, round) }
   }
 }
 
-// Gives each cup outlets for `scale` times its part, and sends the rest of the round back.
-fn lay_out(proportions: Proportions, scale: Int, round: Int) -> List<Exit> {
+// Gives each cup outlets for `multiplier` times its part, and sends the rest of the round back.
+fn lay_out(proportions: Proportions, multiplier: Int, round: Int) -> List<Exit> {
   proved require round >= 4 and is_power_of_four(round)
-  require scale >= 1, scale * proportions.total <= round
+  require multiplier >= 1, multiplier * proportions.total <= round
   claim is_wired(result, proportions.parts.size) and 4 * result[0].share == round
   claim splits_evenly(result) and forms_a_tree(result)
-  claim every cup, part in proportions.parts { share_into(result, cup_place(cup)) == scale * part }
-  claim share_into(result, place(:top)) == round - scale * proportions.total
+  claim every cup, part in proportions.parts {
+    share_into(result, cup_place(cup)) == multiplier * part
+  }
 
-  var owed = proportions.parts.map(part => scale * part)
-  var spare = round - scale * proportions.total
+  claim share_into(result, place(:top)) == round - multiplier * proportions.total
+
+  var owed = proportions.parts.map(part => multiplier * part)
+  var spare = round - multiplier * proportions.total
   var exits = List<Exit>(), at = 0
   add_junction(edit exits, round)
 
@@ -155,12 +159,13 @@ fn lay_out(proportions: Proportions, scale: Int, round: Int) -> List<Exit> {
     invariant every later in at..exits.size { exits[later].route is :top }
     invariant spare >= 0 and every amount in owed { amount >= 0 }
     invariant every each_cup in 0..owed.size {
-      owed[each_cup] + share_into(exits, cup_place(each_cup)) == scale * proportions.parts[each_cup]
+      owed[each_cup] + share_into(exits, cup_place(each_cup))
+        == multiplier * proportions.parts[each_cup]
     }
 
     // The exits that are still open have just enough for what's owed.
     invariant owed.sum() + spare == open_share(exits, at)
-    invariant share_into(exits, place(:top)) == owed.sum() + round - scale * proportions.total
+    invariant share_into(exits, place(:top)) == owed.sum() + round - multiplier * proportions.total
 
     share = exits[at].share
     cup = most_owed(owed)
@@ -187,7 +192,7 @@ pub fn Design.junction_count(self) -> Int { @exits.size / 4 }
 pub fn Design.cup_count(self) -> Int { @proportions.parts.size }
 
 // These count the launches in a round that land in a cup, and those that go back to the top.
-pub fn Design.marbles_per_round(self) -> Int { @scale * @proportions.total }
+pub fn Design.marbles_per_round(self) -> Int { @multiplier * @proportions.total }
 
 pub fn Design.returns_per_round(self) -> Int {
   claim result == @exits.sum(exit => if exit.route is :top { exit.share } else { 0 })

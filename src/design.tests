@@ -25,8 +25,8 @@ test "3:2 fits in sixteenths as 9:6" {
     == [:cup(0), :cup(1), :cup(0), :junction(1), :cup(1), :cup(0), :cup(1), :top]
 }
 
-test "2:3 isn't scaled, since 6:9 would hold 5 and 5 after ten marbles" {
-  expect Design(Proportions([2, 3])).scale == 1
+test "2:3 isn't multiplied, since 6:9 would hold 5 and 5 after ten marbles" {
+  expect Design(Proportions([2, 3])).multiplier == 1
   expect Design(Proportions([6, 9])) == Design(Proportions([2, 3]))
 }
 
@@ -65,7 +65,7 @@ test "the junctions form a tree that gives each cup its part" (parts: Parts) {
   design = Design(asked)
   var cups = List.filled(asked.parts.size, 0)
   expect pour(design, 0, design.round, edit cups) == design.junction_count()
-  expect cups == asked.parts.map(part => design.scale * part)
+  expect cups == asked.parts.map(part => design.multiplier * part)
   expect design.round <= 4 * asked.total
 }
 
@@ -74,8 +74,8 @@ test "each share is made of the fewest outlets" (parts: Parts) {
   asked = Proportions(parts + [1, 1])
   design = Design(asked)
   expect design.exits.count(exit => exit.route is not :junction(_))
-    == asked.parts.sum(part => digit_sum(design.scale * part))
-      + digit_sum(design.round - design.scale * asked.total)
+    == asked.parts.sum(part => digit_sum(design.multiplier * part))
+      + digit_sum(design.round - design.multiplier * asked.total)
 }
 
 // Rolls a round of launches, and looks at the cups at each multiple of the total.
@@ -97,33 +97,39 @@ fn rolls_exactly(exits: [Exit], proportions: Proportions, round: Int) -> Bool {
   true
 }
 
-fn expect_largest_scale_unless_inexact(asked: Proportions) {
+fn expect_largest_multiplier_unless_inexact(asked: Proportions) {
   lowest = asked.in_lowest_terms()
   var round = 4, largest = 1
   while round < lowest.total { round *= 4 }
   while (largest + 1) * lowest.total <= round { largest += 1 }
-  scale = if rolls_exactly(lay_out(lowest, largest, round), lowest, round) { largest } else { 1 }
+  multiplier = if rolls_exactly(lay_out(lowest, largest, round), lowest, round) {
+    largest
+  } else {
+    1
+  }
 
   design = Design(asked)
-  expect design.round == round and design.scale == scale
-  expect design.exits == lay_out(lowest, scale, round)
+  expect design.round == round and design.multiplier == multiplier
+  expect design.exits == lay_out(lowest, multiplier, round)
   expect rolls_exactly(design.exits, lowest, round)
 }
 
-test "the scale is the largest that fits, unless rolling shows it to be inexact" (
+test "the multiplier is the largest that fits, unless rolling shows it to be inexact" (
   parts: SmallParts,
 ) {
-  expect_largest_scale_unless_inexact(proportions_of(parts))
+  expect_largest_multiplier_unless_inexact(proportions_of(parts))
 }
 
 test "that holds for any three small parts, and for equal cups" {
   for a in 1..=12 {
     for b in 0..=12 {
-      for c in 0..=12 { expect_largest_scale_unless_inexact(Proportions([a, b, c])) }
+      for c in 0..=12 {
+        expect_largest_multiplier_unless_inexact(Proportions([a, b, c]))
+      }
     }
   }
 
   for cups in 1..=32 {
-    expect_largest_scale_unless_inexact(Proportions(List.filled(cups, Part(1))))
+    expect_largest_multiplier_unless_inexact(Proportions(List.filled(cups, Part(1))))
   }
 }

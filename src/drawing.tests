@@ -42,7 +42,7 @@ test "the picture alone gives each cup its part" (parts: Parts) {
 
   expect picture.count("○") == design.junction_count()
   for cup, part in asked.parts {
-    expect (dealt.get("cup {cup_name(cup)}") else 0) == design.scale * part
+    expect (dealt.get("cup {cup_name(cup)}") else 0) == design.multiplier * part
   }
 }
 

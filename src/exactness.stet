@@ -28,15 +28,15 @@ pub spec fn ever_deals(exits: [Exit], multiple: Int, proportions: Proportions) -
   }
 }
 
-// The exits deal `scale` times the proportions in a round. Are the cups exact at each multiple of
-// the total on the way there?
-pub fn is_exact_within_round(exits: [Exit], proportions: Proportions, scale: Int) -> Bool {
+// The exits deal `multiplier` times the proportions in a round. Are the cups exact at each multiple
+// of the total on the way there?
+pub fn is_exact_within_round(exits: [Exit], proportions: Proportions, multiplier: Int) -> Bool {
   proved require is_wired(exits, proportions.parts.size)
   claim if result {
-    every multiple in 1..scale { ever_deals(exits, multiple, proportions) }
+    every multiple in 1..multiplier { ever_deals(exits, multiple, proportions) }
   }
 
-  for multiple in 1..scale {
+  for multiple in 1..multiplier {
     launches = launches_to_deliver(exits, proportions.parts.size, multiple * proportions.total)
     cups = cups_after(exits, proportions.parts.size, launches)
     if cups != proportions.parts.map(part => multiple * part) { return false }

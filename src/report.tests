@@ -3,8 +3,8 @@ import ./proportions { Part }
 import ./rotors
 import ./samples { Parts, SmallParts, proportions_of }
 
-// Reads the report as a class would. With the parts unscaled, all but their sum would go back, and
-// the longest way down would have a junction for each factor of four in the round.
+// Reads the report as a class would. With the parts not multiplied, all but their sum would go
+// back, and the longest way down would have a junction for each factor of four in the round.
 fn expect_returns_add_up(asked: Proportions) {
   total = asked.in_lowest_terms().total
   var levels = 1
@@ -25,7 +25,7 @@ fn expect_returns_add_up(asked: Proportions) {
   expect text.contains(". {said} of them go back")
 }
 
-test "the share that goes back is the drawing's, and scaling adds no returns or levels" (
+test "the share that goes back is the drawing's, and multiplying adds no returns or levels" (
   small: SmallParts,
   large: Parts,
 ) {

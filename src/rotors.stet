@@ -167,7 +167,7 @@ pub fn run(design: Design, marbles: Marbles) -> Outcome {
   spec early_launches = machine.launches()
   spec all_launches = early_launches + earlier_rounds * design.round
   cups = List.filled_by(machine.cups.size, cup => {
-    machine.cups[cup] + earlier_rounds * design.scale * design.proportions.parts[cup]
+    machine.cups[cup] + earlier_rounds * design.multiplier * design.proportions.parts[cup]
   })
 
   exit_uses = List.filled_by(design.exits.size, at => {

@@ -11,7 +11,7 @@ test "the spec's rules hold after every marble" (parts: SmallParts) {
   design = Design(proportions_of(parts))
   total = parts.sum()
   var machine = Machine(design), expected = List.filled(parts.size, 0)
-  for delivered in 1..=3 * design.scale * total {
+  for delivered in 1..=3 * design.multiplier * total {
     expected[machine.deliver()] += 1
     expect machine.cups == expected
     expect Outcome { cups: [], exit_uses: machine.exit_uses, readings: [] }.widest_gap() <= 1

@@ -18,7 +18,7 @@ check 3817428587 20000000 3 1:0:65535
 check 312502038 20000000 4 60000 $(seq 100)
 check 1706529755 5000000 5 $(seq 999001 1000000)
 
-# These designs are scaled up.
+# These designs have their parts multiplied.
 check 2599297180 3000000 18446744073709551615 7
 check 3150160980 20000003 6 3:2
 check 2762204693 20000003 7 262144:65537

@@ -14,11 +14,11 @@ pub spec fn ways_into_cup(cup: Int, ways: Int, design: Design) -> Int {
     + Int(cup_at(design, outlet_of(design, u64(ways - 1))) == cup)
 }
 
-// Of all the ways that 64 flips can fall, each cup has just its scaled part in every `round`.
+// Of all the ways that 64 flips can fall, each cup has just its multiplied part in every `round`.
 pub proof fn each_cup_has_its_share(design: Design, cup: Int) {
   require 0 <= cup < design.proportions.parts.size
   claim ways_into_cup(cup, 1 << 64, design) * design.round
-    == (design.scale * design.proportions.parts[cup]) << 64
+    == (design.multiplier * design.proportions.parts[cup]) << 64
 
   exits_add_up(cup, 1 << 64, design)
   shares_add_up(cup, design.exits.size, design)

@@ -2,14 +2,14 @@
 //
 // Say that the launches so far come to between n and n + 1 rounds. The top junction's exits take
 // turns, so each has been used between n and n + 1 times its share. The same then goes for the
-// junctions below, and so for each cup and its scaled part.
+// junctions below, and so for each cup and its multiplied part.
 //
 // After a whole number of rounds, the launches are at the high end of one round and the low end of
 // the next. So each exit has had just its share, every rotor is where it began, and the marbles
 // that follow go as the first ones did.
 //
-// A design is only scaled if it's exact at the multiples of the total within its first round, and
-// so within every round. Cups never lose marbles, so in between they're between two multiples.
+// A design is only multiplied if it's exact at the multiples of the total within its first round,
+// and so within every round. Cups never lose marbles, so in between they're between two multiples.
 part of rotors
 
 // The exits that a rotor has already passed are one use ahead of its last exit.
@@ -116,31 +116,31 @@ proof fn exits_are_in_round(design: Design, run: Rolled, junctions: Int, rounds:
   }
 }
 
-spec fn are_in_round(cups: [Int], parts: [Part], scale: Int, rounds: Int) -> Bool {
+spec fn are_in_round(cups: [Int], parts: [Part], multiplier: Int, rounds: Int) -> Bool {
   cups.size == parts.size
-    and every cup in 0..cups.size { is_in_round(cups[cup], scale * parts[cup], rounds) }
+    and every cup in 0..cups.size { is_in_round(cups[cup], multiplier * parts[cup], rounds) }
 }
 
 proof fn cups_are_in_round(design: Design, run: Rolled, rounds: Int) {
   require run.is_balanced(design, 0)
   require is_in_round(passes(run.exit_uses, 0), design.round, rounds)
-  claim are_in_round(run.cups, design.proportions.parts, design.scale, rounds)
+  claim are_in_round(run.cups, design.proportions.parts, design.multiplier, rounds)
 
   exits_are_in_round(design, run, run.rotors.size, rounds)
   prove every cup in 0..run.cups.size {
-    is_in_round(run.cups[cup], design.scale * design.proportions.parts[cup], rounds)
+    is_in_round(run.cups[cup], design.multiplier * design.proportions.parts[cup], rounds)
   } by {
     place_is_in_round(design.exits, run.exit_uses, cup_place(cup), rounds)
   }
 }
 
-proof fn total_is_in_round(cups: [Int], parts: [Part], scale: Int, rounds: Int) {
-  require are_in_round(cups, parts, scale, rounds)
-  claim is_in_round(cups.sum(), scale * parts.sum(), rounds)
+proof fn total_is_in_round(cups: [Int], parts: [Part], multiplier: Int, rounds: Int) {
+  require are_in_round(cups, parts, multiplier, rounds)
+  claim is_in_round(cups.sum(), multiplier * parts.sum(), rounds)
 
   if cups.size > 0 {
     last = cups.size - 1
-    total_is_in_round(cups[..last], parts[..last], scale, rounds)
+    total_is_in_round(cups[..last], parts[..last], multiplier, rounds)
   }
 }
 
@@ -154,7 +154,12 @@ proof fn launches_are_bounded(design: Design, launches: Int) {
   cups_are_in_round(design, rolled(design, launches), rounds)
 
   // The cups hold at least the total for each whole round, and the total is at least 1.
-  total_is_in_round(rolled(design, launches).cups, design.proportions.parts, design.scale, rounds)
+  total_is_in_round(
+    rolled(design, launches).cups,
+    design.proportions.parts,
+    design.multiplier,
+    rounds,
+  )
 }
 
 // One run is just some whole rounds ahead of another, and those rounds had these landings.
@@ -167,7 +172,7 @@ spec fn Rolled.is_ahead_of(self, other: Rolled, design: Design, rounds: Int, fir
       @exit_uses[at] == other.exit_uses[at] + rounds * design.exits[at].share
     })
     and every cup in 0..@cups.size {
-      @cups[cup] == other.cups[cup] + rounds * design.scale * design.proportions.parts[cup]
+      @cups[cup] == other.cups[cup] + rounds * design.multiplier * design.proportions.parts[cup]
     }
 }
 
@@ -186,8 +191,8 @@ proof fn whole_rounds_are_exact(design: Design, rounds: Int) {
   // The cups are at the low end of one round and the high end of the one before.
   cups_are_in_round(design, run, rounds)
   cups_are_in_round(design, run, rounds - 1)
-  total_is_in_round(run.cups, design.proportions.parts, design.scale, rounds)
-  total_is_in_round(run.cups, design.proportions.parts, design.scale, rounds - 1)
+  total_is_in_round(run.cups, design.proportions.parts, design.multiplier, rounds)
+  total_is_in_round(run.cups, design.proportions.parts, design.multiplier, rounds - 1)
   prove every junction in 0..run.rotors.size {
     run.exit_uses[4 * junction] == run.exit_uses[4 * junction + 3] and run.rotors[junction] == 0
   }
@@ -323,8 +328,8 @@ proof fn each_multiple_is_passed_together(design: Design, launches: Int, multipl
   require launches >= 0, multiple >= 0
   claim pass_together(rolled(design, launches).cups, multiple, design.proportions)
 
-  rounds = multiple / design.scale
-  rest = multiple % design.scale
+  rounds = multiple / design.multiplier
+  rest = multiple % design.multiplier
 
   if rest == 0 {
     whole_rounds_are_exact(design, rounds)
