@@ -9,10 +9,14 @@ pub data Outcome {
 }
 
 // A run's column in the report's summary.
-pub data Summary { furthest_stray: Int, launches: Int, widest_gap: Int }
+pub data Summary { furthest_stray: Int, launches: Int, widest_gap_at_end: Int }
 
 pub fn Outcome.summary(self) -> Summary {
-  Summary { furthest_stray: @furthest_stray(), launches: @launches(), widest_gap: @widest_gap() }
+  Summary {
+    furthest_stray: @furthest_stray(),
+    launches: @launches(),
+    widest_gap_at_end: @widest_gap_at_end(),
+  }
 }
 
 // Every launch goes through the top junction once.
@@ -45,8 +49,9 @@ pub fn Outcome.last_stray(self, proportions: Proportions) -> Int {
   most
 }
 
-// Returns the largest difference in use between two exits of one junction.
-pub fn Outcome.widest_gap(self) -> Int {
+// Returns the largest difference in use between two exits of one junction, at the last marble. It
+// may have been larger before.
+pub fn Outcome.widest_gap_at_end(self) -> Int {
   var widest = 0
   for first in 0..@exit_uses.size by 4 {
     four = @exit_uses[first..first + 4]
@@ -60,7 +65,7 @@ pub fn Outcome.widest_gap(self) -> Int {
 
 test "exits are only compared within a junction" {
   outcome = Outcome { cups: [], exit_uses: [90, 91, 90, 92, 1, 4, 0, 3], readings: [] }
-  expect outcome.widest_gap() == 4 and outcome.launches() == 363
+  expect outcome.widest_gap_at_end() == 4 and outcome.launches() == 363
 }
 
 test "the last stray is the furthest cup's, whether that's above or below" {

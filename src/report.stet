@@ -178,7 +178,7 @@ fn count_cells(asked: Proportions, marbles: Marbles, cup: Size, outcome: Outcome
 fn summary_rows(design: Design, runs: [Summary]) -> List<List<Text>> {
   strays = runs.map(run => fraction(run.furthest_stray, design.proportions.total))
   launches = runs.map(run => run.launches.with_commas())
-  gaps = runs.map(run => run.widest_gap.with_commas())
+  gaps = runs.map(run => run.widest_gap_at_end.with_commas())
   [
     ["furthest a cup ever strayed, in marbles"] + strays,
     ["launches from the top"] + launches,

@@ -106,7 +106,7 @@ fn expect_same_as_by_hand(asked: Proportions, marbles: Marbles, seed: u64, count
     (stray, at) = ranked[place - 1]
     expect_shown(strays[1 + column], stray, design.proportions.total)
     expect_shown(launches[1 + column], alone[at].launches(), 1)
-    expect_shown(gaps[1 + column], alone[at].widest_gap(), 1)
+    expect_shown(gaps[1 + column], alone[at].widest_gap_at_end(), 1)
     expect cells_after(text, "seed")[column].to_u64() == seed +% u64(at)
   }
 

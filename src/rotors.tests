@@ -14,7 +14,7 @@ test "the spec's rules hold after every marble" (parts: SmallParts) {
   for delivered in 1..=3 * design.multiplier * total {
     expected[machine.deliver()] += 1
     expect machine.cups == expected
-    expect Outcome { cups: [], exit_uses: machine.exit_uses, readings: [] }.widest_gap() <= 1
+    expect Outcome { cups: [], exit_uses: machine.exit_uses, readings: [] }.widest_gap_at_end() <= 1
     if delivered % total == 0 {
       expect machine.cups == parts.map(part => part * delivered / total)
     }

@@ -1,6 +1,8 @@
 #!/bin/sh
-# Long runs print just what they did when each marble was rolled through each junction in turn. The
-# checksums are of that program's reports, with today's labels in the summary.
+# Long runs print just what they would if each marble were rolled through each junction in turn. The
+# checksums come from earlier versions of this tool that did roll every marble: the first seven from
+# commit e53b219, and the last four from such a build of bd6cb51. Two of the summary's labels have
+# been reworded since, and d973711 replaced just those in the reports before taking their checksums.
 set -eu
 
 check() {

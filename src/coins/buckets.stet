@@ -43,7 +43,7 @@ pub fn Buckets.new(design: Design, take outlets: List<u16>) -> Buckets {
 }
 
 // In each lane, the counts add up to just what this many launches deliver to each cup.
-pub spec fn Buckets.account_for(self, counts: [Counts], starts: Lanes, steps: Int) -> Bool {
+pub spec fn Buckets.match_landings(self, counts: [Counts], starts: Lanes, steps: Int) -> Bool {
   opaque
 
   every k in 0..lane_count {
@@ -87,7 +87,7 @@ pub fn Checker.new(buckets: Buckets, chunk: Chunk, starts: ProofOnly<Lanes>) -> 
 }
 
 pub inline fn Checker.after_steps(edit self, steps_done: Size, counts: [Counts]) {
-  proved require steps_done >= @steps_done and @buckets.account_for(counts, @starts, steps_done)
+  proved require steps_done >= @steps_done and @buckets.match_landings(counts, @starts, steps_done)
   claim @is_at(steps_done, old self)
 
   spec lanes =

@@ -16,7 +16,7 @@ pub type Row = [u64; lane_count]
 // Lanes can start 2^order launches apart.
 pub const min_order = 8
 pub const max_order = 18
-pub type Order = Int where min_order <= it <= max_order
+pub type SpreadOrder = Int where min_order <= it <= max_order
 
 // xoshiro calls its words s0 to s3. Keeping the next s1 in place of s2 saves an operation a step.
 pub type Flips { s0: u64, s1: u64, next_s1: u64, s3: u64 }
@@ -72,7 +72,7 @@ inline fn Flips.stepped(self) -> Flips {
 pub type Lanes { s0: Row, s1: Row, next_s1: Row, s3: Row }
 
 // Lane k starts k * 2^order launches after these flips do.
-pub simd fn Flips.spread(self, order: Order) -> Lanes {
+pub simd fn Flips.spread(self, order: SpreadOrder) -> Lanes {
   simd512.enable()
   var lanes = Lanes { s0: [0; 8], s1: [0; 8], next_s1: [0; 8], s3: [0; 8] }, flips = self
   for word in skips[order - min_order] {

@@ -11,7 +11,7 @@ import ./chunk { Chunk, ChunkOrder, max_chunk_order }
 import ./flips { Flips, lane_count, lane_order }
 import ./gauge { Position, Stretch, Swing }
 import ./model { Launches, landed, launches_add_up }
-import ./suspects { Suspect, account_for, append, are_open, drop_cleared, settle, the_run_goes_on }
+import ./suspects { Suspect, append, are_open, drop_cleared, is_covered, settle, the_run_goes_on }
 import ./tally { Counted, Tally }
 
 // These change the time and the memory that a survey takes, and never its answer.
@@ -60,7 +60,7 @@ pub spec fn Survey.is_true(self, design: Design, marbles: Int) -> Bool {
 spec fn Survey.misses_only(self, suspects: [Suspect], design: Design) -> Bool {
   run = @landings(design)
   are_open(suspects, @readings, run, design)
-    and every time in 0..=run.size { account_for(time, suspects, @readings, run, design) }
+    and every time in 0..=run.size { is_covered(time, suspects, @readings, run, design) }
 }
 
 // Stops when the marbles that are left couldn't fill a chunk.

@@ -16,8 +16,8 @@ import ./roller { Roller }
 import ./tally { Counted, Tally }
 
 // These 2^order launches may change a reading. They're a chunk, or one of a suspect's lanes.
-pub type Suspect { flips: Flips, order: Order, start: Position, ceiling: Int }
-pub type Order = Int where 0 <= it <= max_order
+pub type Suspect { flips: Flips, order: SuspectOrder, start: Position, ceiling: Int }
+pub type SuspectOrder = Int where 0 <= it <= max_order
 
 spec fn Suspect.end(self, design: Design) -> Int {
   @start.delivered + landed(design, @flips, 1 << @order).size
@@ -52,7 +52,7 @@ pub spec fn are_open(suspects: [Suspect], readings: [Reading], run: [Int], desig
 }
 
 // The stray at this time is in the readings, or else a suspect has it.
-pub spec fn account_for(
+pub spec fn is_covered(
   time: Int,
   suspects: [Suspect],
   readings: [Reading],
@@ -69,7 +69,7 @@ pub spec fn account_for(
 // matter.
 pub fn append(
   flips: Flips,
-  order: Order,
+  order: SuspectOrder,
   stretch: Stretch,
   design: Design,
   edit position: Position,
@@ -88,9 +88,8 @@ pub fn append(
     and show(readings, run[..position.delivered], design.proportions)
   claim are_updated(old readings, readings, run, design.proportions)
   claim every time in 0..=position.delivered {
-    if time >= old position.delivered
-        or account_for(time, old suspects, old readings, run, design) {
-      account_for(time, suspects, readings, run, design)
+    if time >= old position.delivered or is_covered(time, old suspects, old readings, run, design) {
+      is_covered(time, suspects, readings, run, design)
     }
   }
 
@@ -147,8 +146,8 @@ pub fn drop_cleared(
   proved require are_open(suspects, readings, run, design)
   claim are_open(suspects, readings, run, design)
   claim every time in 0..=run.size {
-    if account_for(time, old suspects, readings, run, design) {
-      account_for(time, suspects, readings, run, design)
+    if is_covered(time, old suspects, readings, run, design) {
+      is_covered(time, suspects, readings, run, design)
     }
   }
 
@@ -166,7 +165,7 @@ pub fn settle(
   proved require are_open(suspects, readings, run, design)
   claim are_updated(old readings, readings, run, design.proportions)
   claim every time in 0..=run.size {
-    if account_for(time, suspects, old readings, run, design) {
+    if is_covered(time, suspects, old readings, run, design) {
       show(readings, run[..time], design.proportions)
     }
   }
@@ -276,7 +275,7 @@ fn Suspect.lanes(
   claim are_updated(old readings, readings, run, design.proportions)
     and are_open(result, readings, run, design)
   claim every time in @start.delivered..=@end(design) {
-    account_for(time, result, readings, run, design)
+    is_covered(time, result, readings, run, design)
   }
 
   chunk = tally.chunk(@flips, @order - lane_order)
@@ -287,7 +286,7 @@ fn Suspect.lanes(
     invariant position.delivered == @start.delivered + joined(gauge.lanes, 0, k).size <= run.size
     invariant position.is_after(run[..position.delivered], design.proportions)
     invariant every time in @start.delivered..=position.delivered {
-      account_for(time, suspects, readings, run, design)
+      is_covered(time, suspects, readings, run, design)
     }
 
     proof lane_comes_next(gauge.lanes, k, run, @start.delivered)

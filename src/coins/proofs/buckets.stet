@@ -29,7 +29,7 @@ pub proof fn trails_add_up(
     every bucket in 0..counts.size { counts[bucket][k] == trail.count_of(bucket) }
   }
 
-  claim buckets.account_for(counts, starts, steps)
+  claim buckets.match_landings(counts, starts, steps)
 
   prove every k in 0..lane_count {
     every cup in 0..buckets.by_cup.size {
@@ -79,7 +79,7 @@ spec fn trail_by_outlet(buckets: Buckets, flips: Flips, steps: Int) -> [Int] {
 pub proof fn uses_add_up(buckets: Buckets, counts: [Counts], starts: Lanes, steps: Int) {
   require have_one_each(buckets.outlets, buckets.design), steps >= 0
   require are_uses(counts, buckets.outlets, buckets.design, starts, steps)
-  claim buckets.account_for(counts, starts, steps)
+  claim buckets.match_landings(counts, starts, steps)
 
   trails = range_list(0, lane_count).map(k => trail_by_outlet(buckets, starts.lane(k), steps))
   trails_add_up(buckets, counts, starts, steps, trails)

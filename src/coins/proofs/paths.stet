@@ -68,7 +68,7 @@ proof fn is_a_trail(paths: Paths, buckets: Buckets, flips: Flips, steps: Int) {
 proof fn paths_add_up(paths: Paths, buckets: Buckets, counts: [Counts], starts: Lanes, steps: Int) {
   require paths.lead_to(buckets.outlets, buckets.design), steps >= 0
   require paths.have_counted(counts, starts, steps)
-  claim buckets.account_for(counts, starts, steps)
+  claim buckets.match_landings(counts, starts, steps)
 
   prove every k in 0..lane_count {
     buckets.is_trail(paths.trail(starts.lane(k), steps), starts.lane(k))

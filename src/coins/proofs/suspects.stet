@@ -61,8 +61,8 @@ pub proof fn the_run_goes_on(
   require start.is_prefix_of(run), are_open(suspects, readings, start, design)
   claim are_open(suspects, readings, run, design)
   claim every time in 0..=start.size {
-    if account_for(time, suspects, readings, start, design) {
-      account_for(time, suspects, readings, run, design)
+    if is_covered(time, suspects, readings, start, design) {
+      is_covered(time, suspects, readings, run, design)
     }
   }
 }
