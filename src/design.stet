@@ -204,6 +204,32 @@ pub fn Design.returns_per_round(self) -> Int {
 // Counts the junctions on the longest way down.
 pub fn Design.levels(self) -> Int { @round.trailing_zeros() / 2 }
 
+// The top junction is on level 0.
+pub spec fn level_of(design: Design, junction: Int) -> Int {
+  require 0 <= junction < design.exits.size / 4
+  decreases junction
+  claim result >= 0
+
+  if junction == 0 { 0 } else { level_of(design, design.way_into(junction) / 4) + 1 }
+}
+
+// No junction is deeper than the total needs: the levels above it have too few paths between them.
+pub proof fn no_level_is_spare(junction: Int, design: Design) {
+  require 1 <= junction < design.exits.size / 4
+  claim 1 << (2 * level_of(design, junction)) < design.proportions.total
+
+  shares_follow_levels(junction, design)
+}
+
+pub proof fn shares_follow_levels(junction: Int, design: Design) {
+  require 0 <= junction < design.exits.size / 4
+  decreases junction
+  claim design.exits[4 * junction].share * (4 << (2 * level_of(design, junction))) == design.round
+  claim level_of(design, junction) < 31
+
+  if junction > 0 { shares_follow_levels(design.way_into(junction) / 4, design) }
+}
+
 fn round_for(total: Total) -> Int {
   claim result >= max(4, total) and is_power_of_four(result)
   claim result == 4 or result / 4 < total

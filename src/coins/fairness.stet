@@ -2,8 +2,8 @@
 //
 // A launch takes an exit if its lowest flips spell the turns on the way there. Each level takes two
 // more flips, so it leaves a quarter as many ways for them to fall, and has a quarter of the share.
-import ../design { Design, cup_place, share_into }
-import ./model { cup_at, level_of, outlet_of, takes, takes_just_its_outlet, turn_at }
+import ../design { Design, cup_place, level_of, share_into, shares_follow_levels }
+import ./model { cup_at, outlet_of, takes, takes_just_its_outlet, turn_at }
 
 // Of the first `ways` that a launch's flips can fall, this many deliver to the cup.
 pub spec fn ways_into_cup(cup: Int, ways: Int, design: Design) -> Int {
@@ -47,19 +47,10 @@ spec fn spelling(exit: Int, design: Design) -> Int {
 
 proof fn shares_are_chances(exit: Int, design: Design) {
   require 0 <= exit < design.exits.size
-  decreases exit
   claim design.exits[exit].share * spellings(exit, design) == design.round
   claim level_of(design, exit / 4) < 31
 
-  if exit >= 4 { shares_are_chances(design.way_into(exit / 4), design) }
-}
-
-// No junction is deeper than the total needs: the levels above it have too few paths between them.
-pub proof fn no_level_is_spare(junction: Int, design: Design) {
-  require 1 <= junction < design.exits.size / 4
-  claim 1 << (2 * level_of(design, junction)) < design.proportions.total
-
-  shares_are_chances(4 * junction, design)
+  shares_follow_levels(exit / 4, design)
 }
 
 proof fn flips_spell_the_way(exit: Int, flips: u64, design: Design) {

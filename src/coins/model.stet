@@ -3,7 +3,7 @@
 // Each launch takes the next 64 flips, and uses up two of them at each junction, from the lowest.
 part proofs/model
 
-import ../design { Design }
+import ../design { Design, level_of }
 import ./flips { Flips, steps_add_up }
 
 // A run may take any number of launches.

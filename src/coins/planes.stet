@@ -5,11 +5,11 @@
 part proofs/planes
 
 import cpu/simd512
-import ../design { Design }
+import ../design { Design, level_of }
 import ./buckets { Checker, are_uses, have_one_each, uses_add_up, uses_of }
 import ./chunk { Counts }
 import ./flips { Flips, Lanes, Row, has_bit, is_packed, lane_count, steps_add_up }
-import ./model { level_of, outlet_of, takes, takes_just_its_outlet, turn_at }
+import ./model { outlet_of, takes, takes_just_its_outlet, turn_at }
 
 // The time grows with the number of junctions. Past this many, it's quicker to count by paths.
 const max_junctions = 48

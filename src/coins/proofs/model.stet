@@ -56,15 +56,6 @@ pub proof fn low_flips_decide(design: Design, flips: u64) {
   an_outlet_is_the_end(design, low, 8, 32)
 }
 
-// The top junction is on level 0.
-pub spec fn level_of(design: Design, junction: Int) -> Int {
-  require 0 <= junction < design.exits.size / 4
-  decreases junction
-  claim result >= 0
-
-  if junction == 0 { 0 } else { level_of(design, design.way_into(junction) / 4) + 1 }
-}
-
 // A launch takes an exit if it gets to that junction and makes that turn.
 pub spec fn takes(design: Design, flips: u64, exit: Int) -> Bool {
   require 0 <= exit < design.exits.size
