@@ -7,6 +7,7 @@
 // each level, each steeper than the last, and the right one for a path is the highest.
 part proofs/paths
 
+import arrays
 import ../design { Design }
 import ./buckets { Buckets, Checker, trails_add_up }
 import ./chunk { Counts }
@@ -15,31 +16,37 @@ import ./model { low_flips_decide, outlet_of }
 import ./outlets { Outlets }
 
 const max_levels = 8
+const path_count = 4.pow(max_levels)
 
 // Only these levels have lines. An outlet on another takes several buckets, on the next line down.
 const lines = [3, 5, 6, 7, max_levels]
+
+// A line shifts out the turns below its level. That leaves it this many values, before its offset.
+const shifts = arrays.map(lines, level => 2 * (max_levels - level))
+const heights = arrays.map(lines, level => 4.pow(level))
 
 // A row of packed flips has this many launches for each lane.
 const steps_per_row = 4
 const row_size = steps_per_row * lane_count
 const rows_ahead = 4
 
-// The rule says that no line ends above the last one.
+// A line ends at its height less its offset, and the first has no offset. The rule says that none
+// ends above the last one.
 pub type Paths { offsets: [u16; 5] }
-  where Int(offsets[4]) <= 65_536 - 64
-    and Int(offsets[4]) - offsets[1] <= 65_536 - 1024
-    and Int(offsets[4]) - offsets[2] <= 65_536 - 4096
-    and Int(offsets[4]) - offsets[3] <= 65_536 - 16_384
+  where Int(offsets[4]) <= path_count - heights[0]
+    and Int(offsets[4]) - offsets[1] <= path_count - heights[1]
+    and Int(offsets[4]) - offsets[2] <= path_count - heights[2]
+    and Int(offsets[4]) - offsets[3] <= path_count - heights[3]
 
 // Returns none if the design is too deep.
 pub fn Paths.of(design: Design) -> Paths? {
   claim (result is none) == (design.round > 65_536)
 
-  if design.round > 1 << (2 * max_levels) { return none }
+  if design.round > path_count { return none }
   var offsets = [u16(0); 5]
   for line in 1..lines.size {
     // The paths that have ended by the line before would take more buckets on this one.
-    paths = 4.pow(lines[line - 1])
+    paths = heights[line - 1]
     ended = paths - design.exits.count(exit => 4 * exit.share * paths == design.round) / 4
     offsets[line] = u16(offsets[line - 1] + ended * 4.pow(lines[line] - lines[line - 1]) - ended)
   }
@@ -47,7 +54,7 @@ pub fn Paths.of(design: Design) -> Paths? {
   Paths { offsets }
 }
 
-fn Paths.bucket_count(self) -> Int { 65_536 - Int(@offsets[4]) }
+fn Paths.bucket_count(self) -> Int { path_count - Int(@offsets[4]) }
 
 // Turns flips into a path, or a path into flips.
 inline fn reverse_turns(turns: u16) -> u16 {
@@ -60,9 +67,9 @@ inline fn reverse_turns(turns: u16) -> u16 {
 inline fn Paths.bucket(self, path: u16) -> u16 {
   claim result < @bucket_count()
 
-  above = max(path >> 10, (path >> 6).saturating_sub(@offsets[1]))
-  sixth = (path >> 4).saturating_sub(@offsets[2])
-  seventh = (path >> 2).saturating_sub(@offsets[3])
+  above = max(path >> shifts[0], (path >> shifts[1]).saturating_sub(@offsets[1]))
+  sixth = (path >> shifts[2]).saturating_sub(@offsets[2])
+  seventh = (path >> shifts[3]).saturating_sub(@offsets[3])
   eighth = path.saturating_sub(@offsets[4])
   max(max(above, sixth), max(seventh, eighth))
 }
@@ -88,7 +95,7 @@ pub fn Paths.bucket_outlets(self, outlets: Outlets) -> List<u16> {
 
   found = @follow_lines(outlets)
   if found.size != @bucket_count() { panic("every bucket has an outlet") }
-  for flips in 0..65_536 {
+  for flips in 0..path_count {
     if found[@bucket(reverse_turns(u16(flips)))] != outlets.find(u64(flips)) {
       panic("the paths in a bucket have the same outlet")
     }
@@ -100,7 +107,7 @@ pub fn Paths.bucket_outlets(self, outlets: Outlets) -> List<u16> {
 fn Paths.follow_lines(self, outlets: Outlets) -> List<u16> {
   var found = List<u16>()
   for line, offset in @offsets {
-    shift = 2 * (max_levels - lines[line])
+    shift = shifts[line]
     while u16.of((found.size + offset) << shift) is some(path) {
       // The line has ended if its next bucket would be split by a steeper one.
       if @bucket(path | ((u16(1) << shift) - 1)) != found.size { break }

@@ -25,6 +25,12 @@ pub data Pace {
 const buckets_per_wave = 1 << 16
 const min_chunks_per_wave = 16
 
+// These limit a chunk to a quarter of the marbles so far, and an eighth of those that are left,
+// unless that's below the pace's smallest. So chunks start small, where the readings are close
+// together and each has a suspect or two. They end small too, so that every core has some.
+const min_chunks_behind = 4
+const min_chunks_ahead = 8
+
 // Each of a wave's chunks goes to a slot. It adds up the buckets of all that it has had.
 type Slot { stretch: Stretch, end: Flips, buckets: List<u32> }
 
@@ -174,15 +180,15 @@ fn Survey.settle(edit self, suspects: [Suspect], tally: Tally, marbles: ProofOnl
 
 spec fn launches_in(chunks: [Chunk]) -> Int { chunks.sum(chunk => chunk.launches()) }
 
-// A launch delivers at most one marble, so a wave never goes past the last. Chunks start small,
-// since the readings are close together at first, and each has a suspect or two.
+// A launch delivers at most one marble, so a wave never goes past the last.
 fn Survey.plan_wave(self, tally: Tally, marbles: Marbles, pace: Pace) -> List<Chunk> {
   require @position.delivered <= marbles
   claim launches_in(result) <= marbles - @position.delivered
 
   left = marbles - @position.delivered
-  wanted = min(@position.delivered / 4, left / 8) / lane_count
-  order = ChunkOrder((wanted.bit_width() - 1).clamp(pace.min_order, max_chunk_order))
+  wanted_steps = min(@position.delivered / min_chunks_behind, left / min_chunks_ahead) / lane_count
+  wanted_order = wanted_steps.bit_width() - 1  // This rounds down to a power of two.
+  order = ChunkOrder(wanted_order.clamp(pace.min_order, max_chunk_order))
   room = max(buckets_per_wave / tally.buckets.outlets.size, min_chunks_per_wave)
   count = min(left / (lane_count << order), min(room, pace.max_chunks_per_wave))
 
@@ -190,6 +196,7 @@ fn Survey.plan_wave(self, tally: Tally, marbles: Marbles, pace: Pace) -> List<Ch
   while chunks.size < count {
     invariant chunks.size <= max(count, 0) and every chunk in chunks { chunk.order == order }
 
+    // These lanes start a whole chunk apart. One is left over, for the next spread to begin from.
     starts = flips.spread(order + lane_order)
     taken = min(count - chunks.size, lane_count - 1)
     for k in 0..taken { chunks.push(tally.chunk(starts.lane(k), order)) }

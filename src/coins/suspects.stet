@@ -170,14 +170,19 @@ pub fn settle(
     }
   }
 
+  // Suspects that come before the same reading compete to set it, so what's found in one can clear
+  // the others. Each such group is examined on one core.
   groups = suspects.chunks_by(suspect => next_reading(readings, suspect.start.delivered)?.delivered)
   prove identical(groups.flat_map(group => group), suspects)
-  rivals = groups.reversed()
-  prove every group in rivals { are_open(group, readings, run, design) }
+
+  // Later groups tend to have longer chunks. Starting with them leaves the quick ones to fill the
+  // cores at the end. The order can't change the answer, since each reading takes the highest.
+  latest_first = groups.reversed()
+  prove every group in latest_first { are_open(group, readings, run, design) }
   known = copy readings
-  all_found = parallel.map(rivals, group => examined(group, tally, known, run))
+  all_found = parallel.map(latest_first, group => examined(group, tally, known, run))
   for done, found in all_found {
-    invariant every earlier in 0..done { are_shown(rivals[earlier], readings, run, design) }
+    invariant every earlier in 0..done { are_shown(latest_first[earlier], readings, run, design) }
 
     spec before = readings
     for at, reading in found {
@@ -194,11 +199,11 @@ pub fn settle(
       readings[at].furthest = max(readings[at].furthest, reading.furthest)
     }
 
-    proof they_stay_shown(rivals[done], found, readings, run, design)
+    proof they_stay_shown(latest_first[done], found, readings, run, design)
   }
 
   prove every at, group in groups { are_shown(group, readings, run, design) } by {
-    prove identical(group, rivals[groups.size - 1 - at])
+    prove identical(group, latest_first[groups.size - 1 - at])
   }
 
   proof all_groups_are_shown(groups, readings, run, design)

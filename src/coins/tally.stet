@@ -10,6 +10,11 @@ import ./paths { Paths }
 import ./planes { Planes }
 import ../design { Design }
 
+// These orders size the blocks. They change how long a run takes, and never its answer.
+const launches_per_bucket_order = 2
+const least_longest_block = 9      // A check has a cost of its own, however few the buckets are.
+const greatest_longest_block = 13  // However many there are, this keeps the ceilings close.
+
 type Method = by_table | by_path(Paths) | by_plane(Planes)
 
 fn fastest_method(design: Design) -> Method {
@@ -55,7 +60,12 @@ pub fn Tally.chunk(self, start: Flips, order: ChunkOrder) -> Chunk {
   Chunk { start, order, block_order: min(block_order, min(order, @longest_block())) }
 }
 
-fn Tally.longest_block(self) -> Int { (@buckets.outlets.size.bit_width() + 2).clamp(9, 13) }
+// These two return orders. The longest block gives a lane four to eight launches for each bucket,
+// so that counting them outweighs the check.
+fn Tally.longest_block(self) -> Int {
+  order = @buckets.outlets.size.bit_width() + launches_per_bucket_order
+  order.clamp(least_longest_block, greatest_longest_block)
+}
 
 fn Tally.shortest_block(self) -> Int { max(@longest_block() - lane_order, min_order) }
 
