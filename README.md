@@ -214,7 +214,7 @@ inputs found, and there may be heavier ones.
   leaves every rotor where it began. Later rounds go just the same way, so they're added on. A large sum
   is therefore slow, and one run of a billion marbles took up to 71 s and 11 MB, for the table's last row.
 - Every launch has its own coin flips. They're counted on all cores, and only the parts of the run that
-  could hold a furthest stray are gone over marble by marble. src/coins/survey.stet explains how.
+  could hold a furthest stray are gone over marble by marble. src/coins/README.md explains how.
 
 ## What's proved
 These hold for any proportions, seed and number of marbles within the limits, in a run that finishes.

@@ -1,4 +1,5 @@
 // Runs a design with junctions that flip two fair coins to choose among their four exits.
+// src/coins/README.md has a map of the modules that do it.
 import ./coins/flips { Flips }
 import ./coins/model { Launches, landed, launches_add_up }
 import ./coins/outlets { Outlets, add_up_junctions }
