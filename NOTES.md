@@ -27,10 +27,6 @@ None.
     does a single run.
 
 ## Other rules
-- A junction flips two fair coins for each marble, so that each of its four exits is equally likely.
-- A marble that goes back to the top is launched again at once, and counts only when it lands.
-- A stray is the number of marbles by which one cup is above or below its ideal share of those
-  delivered. The chart shows the furthest so far, so its lines never fall.
 - A cup whose proportion is 0 is listed, and stays empty.
 - There's always at least one junction. A lone cup gets all four of its exits.
 - Every rotor starts at its first exit, which is the highest in the drawing, and works downward.

@@ -1,10 +1,26 @@
 # marbles
 
-Give this command whole-number proportions, and it designs a marble run that deals into cups
-accordingly. It runs the design twice: with rotors, which send marbles to their four exits in turn,
-and with junctions that flip coins. The chart shows how taking turns beats chance.
+This command is for teachers who want to show a class that taking turns beats chance. Give it
+whole-number proportions, such as five to three to one, and it designs a marble run that deals marbles
+into cups in those proportions.
 
-Build it with `stet build`, which writes tmp/main, and run it:
+The marble run is a tree of *junctions*, each with four exits. The command tries it in two ways. With
+*rotors*, each junction sends marbles to its four exits in turn. With *coins*, it flips two fair coins
+for each marble, so that each exit is equally likely. The report draws the design, and then compares how
+close the two came to the proportions.
+
+These words appear in the report and on this page:
+- A *launch* is one trip of a marble down from the top.
+- An *outlet* is an exit that leaves the tree. It leads to a cup, or else it's spare and leads back to
+  the top. A marble that goes back is launched again at once, and counts as delivered only when it lands
+  in a cup.
+- A cup's *part* is its number in the proportions, and its *ideal* is its exact share of the marbles
+  delivered so far.
+- A *stray* is the number of marbles by which a cup is above or below its ideal.
+- A *seed* is a number that decides all the coin flips, so that a run can be repeated.
+
+## Running it
+Build it with `stet build`, which writes tmp/main. This deals 9,000 marbles into three cups:
 
 ```
 $ tmp/main 5:3:1 -n 9000 --seed 1
@@ -61,6 +77,10 @@ The furthest that any cup had strayed from its ideal, in marbles
 
 To flip the same coins again, add --seed 1
 ```
+
+Here the rotors ended exact, and never left a cup as much as one marble from its ideal. The coins were
+once 50 marbles out. The "widest gap" is the largest difference between how often two exits of one
+junction were used. The chart shows the furthest stray so far, so its lines never fall.
 
 - Write the proportions as `5:3:1` or `5 3 1`. There can be up to 1,000, each from 0 to 1,000,000.
 - `-n` is how many marbles to deliver, up to a billion. It's 10,000 by default. Choose a multiple of
@@ -218,21 +238,19 @@ inputs found, and there may be heavier ones.
 
 ## What's proved
 These hold for any proportions, seed and number of marbles within the limits, in a run that finishes.
-They're about the design and the counts that each run works out. Reading the command line, and turning
-those counts into sentences, tables and a chart, are only tested.
+They're about the design, its drawing and the counts that each run works out, before those counts are
+put into sentences, tables and a chart.
 
 **The design**
 - The junctions form a tree with four exits each, and the cups' shares of the launches are in the
   requested proportions.
-- The drawing shows that tree: one line for each outlet, in order, with its branches, its cup and its
-  share. That the shares line up in a column is only tested.
+- The drawing shows that tree. It has one line for each outlet, in order, with its branches, its cup and
+  its share.
 - The share of the launches that goes back is what the "back to top" outlets add up to.
 - Multiplying the parts never sends a larger share back. The shares stay in the coarsest of quarters,
   sixteenths and so on that fit the sum before it's multiplied, and no way down is longer than those
-  need: one junction for quarters, two for sixteenths. That the parts are first put in lowest terms is
-  only tested.
-- If the parts are multiplied at all, it's by the largest number that fits. That they're multiplied
-  whenever that number leaves the rotors exact is only tested.
+  need: one junction for quarters, two for sixteenths.
+- If the parts are multiplied at all, it's by the largest number that fits.
 
 **With rotors**
 - Every marble ends in exactly one cup, and none can circle forever.
@@ -247,7 +265,7 @@ those counts into sentences, tables and a chart, are only tested.
 - Every marble ends in exactly one cup. The cups hold just what they would if the marbles were rolled
   one at a time with the seed's flips, however the work is shared among the cores.
 - If the flips are fair, a launch's chance of landing in a cup is exactly that cup's share in the
-  drawing. So each cup gets its proportion on average. That the flips are fair is only tested.
+  drawing. So each cup gets its proportion on average.
 
 **With both**
 - The chart has 61 readings, one for each column, from the first marble to the last. Each is exactly
@@ -259,53 +277,64 @@ those counts into sentences, tables and a chart, are only tested.
   their marbles.
 - At each of the 61 readings, the lowest, median and highest are those of all the runs' strays, so no
   run is outside the range.
-- The best, median and worst runs are the first, middle and last by their strays, and runs that tie
-  stay in the order in which they were run. The counts of runs that strayed less than the rotors, as
-  far and further add up to all the runs. That the right strays are compared, and that each run is
-  counted in the right column, are only tested.
+- Given a stray for each run, the ranking picks the first, middle and last as the best, median and worst.
+  Runs that tie stay in the order in which they were run.
+- The counts of runs that strayed less than the rotors, as far and further add up to all the runs.
 - The stray at the last marble is that of the cup that's furthest from its ideal, above or below.
 
 **Without `--seed`**
-- The fresh seed is one random draw, below a million for one run and below a billion for more, and
-  nothing else in the program is random. That the draw is even is up to Stet's library. That the draw is
-  told the number of runs, and that the report uses its seed and prints it, are only tested.
+- The fresh seed is one random draw by Stet's library, below a million if it's for one run and below a
+  billion if it's for more. Nothing else in the program is random.
 
-To see what these mean exactly, read the claims on `draw`, `rotors.run` and `coins.run`, and their
-models in src/course.stet, src/rotors.stet and src/coins/model.stet. Those for many runs are in
+To see what these mean exactly, read the claims on `Design`, `draw`, `rotors.run` and `coins.run`, and
+their models in src/course.stet, src/rotors.stet and src/coins/model.stet. Those for many runs are in
 src/series.stet, src/ranking.stet and src/outcome.stet, and those for the seed in src/main.stet.
 src/proofs/rotors.stet explains why rotors are exact, and src/coins/fairness.stet why the coins are fair.
 
 ## What's checked as it runs
 The proofs rely on three checks. If one failed, the program would stop without printing the results.
-That they pass is only tested.
-- The flips skip ahead correctly: each lane and each chunk starts where the one before it ended.
-- When launches are counted by their paths, every path's bucket has that path's outlet.
+- The flips skip ahead correctly, so that each core's work starts where the work before it ended.
+- Where launches are counted in groups by their paths, all the paths in a group lead to its outlet.
 - The readings' times, which come from floating point, are in order from the first marble to the last.
 
 ## What's only tested
-- That the flips are the library's xoshiro256** and behave like true chance, and that a run with coins
-  ends.
-- The figures for the launches from the top and the widest gap at the last marble, for rotors and
-  coins alike. Both runs are compared in full with plain versions in src/rotors.tests and
-  src/coins.tests, and test/long-runs.sh checks long runs' reports.
-- That a whole number outside the range of `-n`, `--runs` or `--seed` is told that range. Only the
-  comparison with the range is proved, in src/ranges.stet.
-- Reading the command line, the headings, the tables, and where the chart puts each reading and dot.
-- The averages, and which of the score's columns a run goes in. src/report.tests runs each seed alone,
-  and works out the tables for `--runs` by hand.
-- That the advice to try more marbles appears just when the printed score calls for it.
-- That the chart's scale fits the highest stray.
-- That the readings are evenly spaced, and at the same marbles in every run.
-- That a design is always found, that it's for the proportions in lowest terms, and that each share is
-  made of the fewest outlets. It isn't always the smallest exact design, since other shares may need
-  fewer.
-- That the parts are multiplied whenever the largest multiplier leaves the rotors exact.
-  src/design.tests compares that choice with rolling the marbles.
-- That the program doesn't crash. Its indexes and arithmetic are proved safe, or checked as it runs.
-- That a seed gives the same report on different numbers of cores, in test/cores.sh. It can't try more
-  than the machine has.
-- That a seed gives the same report with AVX-512 and with AVX2, in test/processors.sh. That one needs
-  Valgrind, and is skipped without it. Older processors and ARM aren't compared.
-- Speed, in test/ten-million.sh. slow/billion.sh runs the largest inputs, but doesn't time them.
-- That a billion marbles take no more memory than a hundred million, give or take 300 KB of noise, in
-  one run or in four. That's test/memory.sh, which needs GNU time, and is skipped without it.
+Tests try these on examples and generated inputs, and no proof covers them.
+
+**The design**
+- A design is always found, it's for the proportions in lowest terms, and each share is made of the
+  fewest outlets. It isn't always the smallest exact design, since other shares may need fewer. For
+  example, 2:3 gets three junctions, though two can do it.
+- The parts are multiplied whenever the largest multiplier leaves the rotors exact. src/design.tests
+  compares that choice with rolling the marbles.
+
+**The runs**
+- The flips are the library's xoshiro256** and behave like fair coins, and a run with coins ends.
+- The launches from the top and the widest gap at the end are right, for rotors and coins alike. Both
+  runs are compared in full with plain versions in src/rotors.tests and src/coins.tests, and
+  test/long-runs.sh checks long runs' reports.
+- The chart's readings are evenly spaced, and are at the same marbles in every run.
+- The three checks above pass, and the program doesn't crash. Its indexes and arithmetic are proved safe,
+  or checked as it runs.
+
+**The command line and the report**
+- The command line is read correctly, and a whole number outside the range of `-n`, `--runs` or `--seed`
+  is told that range. The comparison with the range is proved, in src/ranges.stet.
+- A fresh seed is drawn for the number of runs that was asked for, and the report uses it and prints it.
+  That the draw is even is up to Stet's library.
+- The headings and the tables show the right figures, and the drawing's shares line up in a column.
+- With many runs, the averages are right, the right strays are ranked and scored, and each run is
+  counted in the right column. src/report.tests runs each seed alone, and works out the tables by hand.
+- The advice to try more marbles appears just when the printed score calls for it.
+- The chart's scale fits the highest stray, and each mark and dot is in its place.
+
+**The built program**
+- A seed gives the same report on different numbers of cores. test/cores.sh can't try more than the
+  machine has.
+- A seed gives the same report with AVX-512 and with AVX2. test/processors.sh needs Valgrind, and is
+  skipped without it. Older processors and ARM aren't compared.
+- Ten million marbles take seconds at most, in test/ten-million.sh. slow/billion.sh runs the largest
+  inputs, but doesn't time them.
+- A billion marbles take no more memory than a hundred million, give or take 300 KB of noise, in one run
+  or in four. test/memory.sh needs GNU time, and is skipped without it.
+
+To run the proofs and the tests, use `stet prove --thorough` and then `stet test --thorough --scripts`.
