@@ -7,7 +7,6 @@
 // each level, each steeper than the last, and the right one for a path is the highest.
 part proofs/paths
 
-import arrays
 import ../design { Design }
 import ./buckets { Buckets, Checker, trails_add_up }
 import ./chunk { Counts }
@@ -22,8 +21,8 @@ const path_count = 4.pow(max_levels)
 const lines = [3, 5, 6, 7, max_levels]
 
 // A line shifts out the turns below its level. That leaves it this many values, before its offset.
-const shifts = arrays.map(lines, level => 2 * (max_levels - level))
-const heights = arrays.map(lines, level => 4.pow(level))
+const shifts = lines.map(level => 2 * (max_levels - level))
+const heights = lines.map(level => 4.pow(level))
 
 // A row of packed flips has this many launches for each lane.
 const steps_per_row = 4
